@@ -1,0 +1,83 @@
+// A fern is a seed word, the words that its letters grow into, and how many times they unfurl.
+import ./words { Letter, Word }
+
+pub const most_unfurlings = 12
+pub const most_words = 8
+
+pub type Unfurlings = Int where 0 <= it <= most_unfurlings
+pub type Allowance = Int where 1 <= it <= most_words
+
+pub type Fern {
+  pub seed: Word,
+  pub unfurlings: Unfurlings,
+  pub readonly allowance: Allowance,
+  pub readonly words: List<Word>,
+}
+  // A word belongs to the letter that it begins with, and no letter has two.
+  claim are_for_different_letters(@words)
+  claim @words.size <= @allowance
+
+pub spec fn are_for_different_letters(words: [Word]) -> Bool {
+  every later in 0..words.size {
+    every earlier in 0..later { words[earlier].initial() != words[later].initial() }
+  }
+}
+
+pub fn Fern.new(seed: Word, unfurlings: Unfurlings, allowance: Allowance) -> Fern {
+  Fern { seed, unfurlings, allowance, words: [] }
+}
+
+pub fn Fern.word_for(self, letter: Letter) -> Word? {
+  claim if result is some(word) { word.letters[0] == letter and @words.has(word) }
+  claim every word in @words {
+    if word.letters[0] == letter { result == word }
+  }
+
+  @words.first_where(word => word.initial() == letter)
+}
+
+pub fn Fern.has_word_for(self, letter: Letter) -> Bool {
+  @words.any(word => word.initial() == letter)
+}
+
+// Swapping a letter's word for another doesn't use up any more of the allowance.
+pub fn Fern.has_room_for(self, letter: Letter) -> Bool {
+  @words.size < @allowance or @has_word_for(letter)
+}
+
+// Gives a word to its first letter, in place of any that the letter had. Returns false if that
+// would take more words than are allowed.
+pub fn Fern.assign(edit self, word: Word) -> ignorable Bool {
+  claim result == old @has_room_for(word.initial())
+  claim if result { @words.has(word) } else { identical(self, old self) }
+  claim every other in old @words { other.initial() == word.initial() or @words.has(other) }
+  claim every other in @words { other == word or (old @words).has(other) }
+  claim @seed == old @seed and @unfurlings == old @unfurlings and @allowance == old @allowance
+
+  if not @has_room_for(word.initial()) { return false }
+  match @words.find_where(other => other.initial() == word.initial()) {
+    some(place) => @words[place] = word
+    none => @words.push(word)
+  }
+
+  true
+}
+
+// Takes a letter's word away, so that it ends as a leaf again.
+pub fn Fern.unassign(edit self, letter: Letter) {
+  claim not @has_word_for(letter)
+  claim every other in old @words { other.initial() == letter or @words.has(other) }
+
+  place = @words.find_where(word => word.initial() == letter) else return
+  _ = @words.remove(place)
+}
+
+// The same seed with just these words. Any that are beyond the allowance are left out.
+pub fn Fern.with_words(self, chosen: [Word]) -> Fern {
+  claim result.seed == @seed and result.unfurlings == @unfurlings
+  claim result.allowance == @allowance
+
+  var fern = Fern(@seed, @unfurlings, @allowance)
+  for word in chosen { fern.assign(word) }
+  fern
+}

@@ -1,0 +1,16 @@
+import ./helpers { fern_of }
+
+test "a second word for a letter takes the place of the first" {
+  var fern = fern_of("FERN REED EEL", allowance: 2)
+  expect fern.assign(words.named("RILL"))
+  expect fern == fern_of("FERN RILL EEL", allowance: 2)
+  expect fern.word_for(:r) == words.named("RILL") and fern.word_for(:n) is none
+}
+
+test "a word beyond the allowance is refused until another is taken back" {
+  var fern = fern_of("FERN REED EEL", allowance: 2)
+  expect not fern.assign(words.named("NUT"))
+  fern.unassign(:r)
+  expect fern.assign(words.named("NUT"))
+  expect fern == fern_of("FERN EEL NUT", allowance: 2)
+}

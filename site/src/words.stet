@@ -1,0 +1,91 @@
+// The alphabet, and the built-in list of words. No other file can make a Word, so every word in a
+// fern comes from this list.
+
+pub type Letter =
+  | a
+  | b
+  | c
+  | d
+  | e
+  | f
+  | g
+  | h
+  | i
+  | j
+  | k
+  | l
+  | m
+  | n
+  | o
+  | p
+  | q
+  | r
+  | s
+  | t
+  | u
+  | v
+  | w
+  | x
+  | y
+  | z
+
+pub fn Letter.capital(self) -> Text { @name.upper_ascii() }
+
+pub const longest_word = 6
+
+pub type Word { pub readonly letters: List<Letter> }
+  claim 2 <= @letters.size <= longest_word
+
+const spellings = """
+  ASH ARUM ACORN ALDER ACACIA AZALEA
+  BEE BUD BULB BIRCH BRIAR BAOBAB
+  CEDAR COCOA CRESS CACTUS CLOVER CROCUS
+  DEW DEER DELL DODO DAISY DAMSON
+  EEL ELM EARTH EGRET EIDER ELDER
+  FIR FERN FLAX FLUFF FROND FENNEL
+  GLEN GULL GOOSE GORSE GRASS GINKGO
+  HIVE HUSH HAZEL HEATH HERON HOLLY
+  IVY IBIS IRIS ISLET ICICLE INDIGO
+  JAY JADE JUNE JASPER JUJUBE JUNGLE
+  KALE KELP KIWI KAPOK KNOLL KERNEL
+  LEAF LILY LOAM LOTUS LAUREL LICHEN
+  MIST MOON MOSS MAPLE MEADOW MIMOSA
+  NUT NEST NEWT NOON NECTAR NETTLE
+  OAK OWL OLIVE ONION OTTER ORCHID
+  PEAT PINE POOL PETAL POPPY PEPPER
+  QUAIL QUILL QUARTZ QUINCE QUINOA QUIVER
+  RAIN REED REEL RILL ROOT RIVER
+  SEED STEM SEDGE SISAL SPORE SORREL
+  TREE TUFT TWIG THORN TROUT TULIP
+  URN UMBEL UMBER UNFURL UPLAND URCHIN
+  VALE VINE VOLE VETCH VELVET VIOLET
+  WEED WOOD WREN WATER WHORL WILLOW
+  XYST XENIA XENON XERIC XYLEM XYLOSE
+  YAM YEW YOLK YEAST YUCCA YARROW
+  ZEST ZINC ZAMIA ZEBRA ZEPHYR ZINNIA
+  """
+
+pub const all: List<Word> = spellings.words().list().map(spelling => word_of(spelling))
+
+fn word_of(spelling: Str) -> Word {
+  var letters = List<Letter>()
+  for capital in spelling.chars {
+    letters.push(Letter.from_name("{capital}".lower_ascii()) else panic("that isn't a letter"))
+  }
+
+  if not (2 <= letters.size <= longest_word) { panic("a word is too short or too long") }
+  Word { letters }
+}
+
+pub fn spell(letters: [Letter]) -> Text { letters.map(letter => letter.capital()).join("") }
+
+pub fn Word.initial(self) -> Letter { @letters[0] }
+
+pub fn Word.spelling(self) -> Text { spell(@letters) }
+
+pub fn find(spelling: Str) -> Word? { all.first_where(word => word.spelling() == spelling) }
+
+// This is for a spelling that's written in the source. Use `find` for one from outside.
+pub fn named(spelling: Str) -> Word { find(spelling) else panic("that word isn't in the list") }
+
+pub fn starting_with(letter: Letter) -> List<Word> { all.filter(word => word.initial() == letter) }
