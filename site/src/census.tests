@@ -1,0 +1,20 @@
+import ./helpers { fern_of }
+
+// There are 1, 4, 10, 22 and then 46 Es, and each one adds an L at the next unfurling.
+test "FERN with EEL and REED, worked out by hand" {
+  census = Census.of(fern_of("FERN EEL REED"))
+  expect [Letter.l, :d, :f, :n, :e, :r].map(letter => census.leaves(letter)) == [37, 4, 1, 1, 0, 0]
+  expect census.all_leaves() == 43 and census.buds == 47
+}
+
+test "a word whose letter never appears changes nothing" {
+  expect Census.of(fern_of("FERN OAK")) == Census.of(fern_of("FERN"))
+}
+
+// These figures were worked out by a separate program.
+test "a fern with billions of tips is counted to the last leaf" {
+  spellings = "ACACIA ACACIA CACTUS ICICLE LAUREL SORREL UNFURL RIVER EIDER"
+  census = Census.of(fern_of(spellings, unfurlings: 12))
+  expect census.leaves(:t) == 96_377_206 and census.leaves(:o) == 24_191_158
+  expect census.all_leaves() == 358_554_352 and census.buds == 2_010_653_966
+}
