@@ -1,0 +1,77 @@
+// The things that a collector can ask of a fern's leaves.
+import ./census { Census }
+import ./words { Letter }
+
+pub type Wish =
+  | share_at_least(letter: Letter, percent: Int)
+  | share_between(letter: Letter, low: Int, high: Int)
+  | none_of(letter: Letter)
+  | exactly(letter: Letter, count: Int)
+  | twice_as_many(letter: Letter, other: Letter)
+  | leaves_at_least(count: Int)
+
+// Shares are compared in whole numbers, so nothing is rounded. A fern that has no leaves has no
+// share of any letter.
+pub fn Wish.is_met_by(self, census: Census) -> Bool {
+  total = census.all_leaves()
+  match self {
+    :share_at_least(letter, percent) => total > 0 and census.leaves(letter) * 100 >= percent * total
+    :share_between(letter, low, high) =>
+      total > 0 and low * total <= census.leaves(letter) * 100 <= high * total
+    :none_of(letter) => census.leaves(letter) == 0
+    :exactly(letter, count) => census.leaves(letter) == count
+    :twice_as_many(letter, other) =>
+      census.leaves(other) > 0 and census.leaves(letter) >= 2 * census.leaves(other)
+    :leaves_at_least(count) => total >= count
+  }
+}
+
+// The letters that a wish needs some leaves of.
+pub fn Wish.wanted(self) -> List<Letter> {
+  match self {
+    :share_at_least(letter, _) | :share_between(letter, _, _) | :exactly(letter, _) => [letter]
+    :twice_as_many(letter, other) => [letter, other]
+    :none_of(_) | :leaves_at_least(_) => []
+  }
+}
+
+// What a collector might say after looking at a fern with these leaves.
+pub fn read_from(census: Census) -> List<Wish> {
+  claim every wish in result { wish.is_met_by(census) }
+
+  total = census.all_leaves()
+  if total <= 0 { return [] }
+  Letter.all.flat_map(letter => about_letter(census, letter))
+    + [Wish.leaves_at_least(round_down(total))]
+}
+
+fn about_letter(census: Census, letter: Letter) -> List<Wish> {
+  require census.all_leaves() > 0
+  claim every wish in result { wish.is_met_by(census) }
+
+  count = census.leaves(letter)
+  if count <= 0 {
+    return if count == 0 { [:none_of(letter)] } else { [] }
+  }
+
+  var wishes = List<Wish>()
+  percent = count * 20 / census.all_leaves() * 5
+  if percent >= 25 { wishes.push(:share_at_least(letter, percent)) }
+  if 5 <= percent <= 45 { wishes.push(:share_between(letter, percent, percent + 5)) }
+  if 2 <= count <= 40 { wishes.push(:exactly(letter, count)) }
+  for other in Letter.all {
+    if census.leaves(other) >= 2 and count >= 2 * census.leaves(other) {
+      wishes.push(:twice_as_many(letter, other))
+    }
+  }
+
+  wishes
+}
+
+// Keeps just the first digit, so that 368 becomes 300.
+fn round_down(count: Int) -> Int {
+  require count > 0
+  claim 0 < result <= count
+
+  if count < 10 { count } else { round_down(count / 10) * 10 }
+}
