@@ -1,0 +1,133 @@
+// The numbered orders. Each is made by growing a fern in secret and describing its leaves, and the
+// same number always gives the same order.
+import random { Rng }
+
+import ./census { Census }
+import ./fern { Allowance, Fern, Unfurlings }
+import ./order { Order }
+import ./wish { Wish }
+import ./words { Word }
+
+pub const last_number = 100
+pub type OrderNumber = Int where 1 <= it <= last_number
+
+// With fewer leaves than this, a specimen looks bare.
+const fewest_leaves = 60
+
+data Difficulty { allowance: Allowance, unfurlings: Unfurlings }
+
+table difficulty(number: OrderNumber) -> Difficulty {
+  1..=3   => Difficulty { allowance: 2, unfurlings: 4 }
+  4..=6   => Difficulty { allowance: 2, unfurlings: 5 }
+  7..=15  => Difficulty { allowance: 3, unfurlings: 5 }
+  16..=30 => Difficulty { allowance: 3, unfurlings: 6 }
+  31..=60 => Difficulty { allowance: 4, unfurlings: 6 }
+  else    => Difficulty { allowance: 4, unfurlings: 7 }
+}
+
+pub fn order_numbered(number: OrderNumber) -> Order {
+  if number == 1 { return first_order() }
+
+  var rng = random.new(number)
+  loop {
+    source = grow_at_random(difficulty(number), edit rng)
+    if Census.of(source).all_leaves() < fewest_leaves { continue }
+    candidate = describe(source, edit rng)
+    if is_worth_sending(candidate) { return candidate }
+  }
+}
+
+// The words that are already growing when an order is opened. The first order starts one word away
+// from being filled, so that there's a fern to look at and something to mend.
+pub fn starting_words(number: OrderNumber) -> List<Word> {
+  if number == 1 { [words.named("EEL"), words.named("REED")] } else { [] }
+}
+
+fn first_order() -> Order {
+  source = Fern(words.named("FERN"), 4, 2).with_words([words.named("EEL"), words.named("REEL")])
+  asked = [Wish.share_at_least(:l, 90), Wish.none_of(:d)]
+  census = Census.of(source)
+  Order(source, asked.filter(it => it.is_met_by(census)))
+}
+
+// Each word goes to a letter that appears early, so that it has time to make a difference.
+fn grow_at_random(level: Difficulty, edit rng: Rng) -> Fern {
+  seeds = words.all.filter(word => word.letters.size >= 4)
+  var grown = Fern(seeds[rng.below(seeds.size)], 2, level.allowance)
+  for _ in 0..level.allowance {
+    census = Census.of(grown)
+    word = rng.choice(words.all.filter(it => census.leaves(it.initial()) > 0)) else break
+    grown.assign(word)
+  }
+
+  grown.unfurlings = level.unfurlings
+  grown
+}
+
+fn is_worth_sending(candidate: Order) -> Bool {
+  source = candidate.source
+  source.words.size == source.allowance
+    and candidate.wishes.size >= 3
+    and not shortcuts(source).any(it => candidate.is_filled_by(it))
+}
+
+// The ferns that would make an order too easy: those of one word or none, and the source without
+// one of its words.
+fn shortcuts(source: Fern) -> List<Fern> {
+  usable = words.all.filter(word => source.seed.letters.has(word.initial()))
+  [source.with_words([])]
+    + usable.map(word => source.with_words([word]))
+    + source.words.map(left_out => source.with_words(source.words.filter(it => it != left_out)))
+}
+
+// The source with one of its words swapped for another.
+fn near_misses(source: Fern) -> List<Fern> {
+  swaps =
+    words.all.filter(word => source.has_word_for(word.initial()) and not source.words.has(word))
+  swaps.map(word => source.with_words(source.words + [word]))
+}
+
+type Topic = main_share | absence | second_share | exact_count | comparison | size
+
+table topic_of(asked: Wish) -> Topic {
+  :share_at_least(_, _)   => :main_share
+  :none_of(_)             => :absence
+  :share_between(_, _, _) => :second_share
+  :exactly(_, _)          => :exact_count
+  :twice_as_many(_, _)    => :comparison
+  :leaves_at_least(_)     => :size
+}
+
+// Picks one wish on each of a few topics, each time the one that most rival ferns would miss.
+fn describe(source: Fern, edit rng: Rng) -> Order {
+  census = Census.of(source)
+  granted = wish.read_from(census)
+  rivals = (shortcuts(source) + near_misses(source)).map(it => Census.of(it))
+  var chosen = List<Wish>()
+  for topic in pick_topics(source.allowance, edit rng) {
+    invariant order.are_all_met(chosen, census)
+
+    options = granted.filter(it => topic_of(it) == topic and is_news(it, chosen))
+    best = options.max_by(it => sharpness(it, chosen, rivals)) else continue
+    if sharpness(best, chosen, rivals).1 > 0 { chosen.push(best) }
+  }
+
+  Order(source, chosen)
+}
+
+fn pick_topics(allowance: Allowance, edit rng: Rng) -> List<Topic> {
+  var others = [Topic.second_share, :exact_count, :comparison, :size]
+  rng.shuffle(edit others)
+  [Topic.main_share, :absence] + others[..if allowance <= 2 { 1 } else { 2 }]
+}
+
+fn is_news(asked: Wish, chosen: [Wish]) -> Bool {
+  mentioned = chosen.flat_map(it => it.wanted())
+  not asked.wanted().any(letter => mentioned.has(letter))
+}
+
+// How many rivals a wish rules out that the chosen wishes let through, and how many in all.
+fn sharpness(asked: Wish, chosen: [Wish], rivals: [Census]) -> (Int, Int) {
+  missing = rivals.filter(it => not asked.is_met_by(it))
+  (missing.count(it => order.are_all_met(chosen, it)), missing.size)
+}

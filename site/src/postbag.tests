@@ -1,0 +1,27 @@
+import ./helpers { fern_of }
+
+test "the first order asks for many L leaves and no D leaves, and starts one word away" {
+  first = order_numbered(1)
+  expect first.wishes == [Wish.share_at_least(:l, 90), Wish.none_of(:d)]
+  expect not first.is_filled_by(first.source.with_words(starting_words(1)))
+  expect not first.is_filled_by(fern_of("FERN EEL"))
+  expect first.is_filled_by(fern_of("FERN EEL REEL"))
+}
+
+test "the right leaves don't fill an order if the fern breaks its terms" {
+  first = order_numbered(1)
+  expect not first.is_filled_by(fern_of("FERN EEL REEL", unfurlings: 5))
+  expect not first.is_filled_by(fern_of("FERN EEL REEL OAK"))
+  expect not first.is_filled_by(fern_of("REEL EEL REEL"))
+}
+
+test "every order in the postbag can be filled, but not by any one word" {
+  set_time_limit(120s)
+  for number in 1..=last_number {
+    sent = order_numbered(number)
+    expect sent.is_filled_by(sent.source.with_words(sent.source.words))
+    expect sent.source.allowance == difficulty(number).allowance
+    expect 2 <= sent.wishes.size <= 4
+    expect not words.all.any(word => sent.is_filled_by(sent.source.with_words([word])))
+  }
+}
