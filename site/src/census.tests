@@ -1,4 +1,4 @@
-import ./helpers { fern_of }
+import ./helpers { fern_of, largest }
 
 // There are 1, 4, 10, 22 and then 46 Es, and each one adds an L at the next unfurling.
 test "FERN with EEL and REED, worked out by hand" {
@@ -13,8 +13,7 @@ test "a word whose letter never appears changes nothing" {
 
 // These figures were worked out by a separate program.
 test "a fern with billions of tips is counted to the last leaf" {
-  spellings = "ACACIA ACACIA CACTUS ICICLE LAUREL SORREL UNFURL RIVER EIDER"
-  census = Census.of(fern_of(spellings, unfurlings: 12))
+  census = Census.of(fern_of(largest, unfurlings: 12))
   expect census.leaves(:t) == 96_377_206 and census.leaves(:o) == 24_191_158
   expect census.all_leaves() == 358_554_352 and census.buds == 2_010_653_966
 }
