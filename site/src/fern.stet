@@ -81,3 +81,6 @@ pub fn Fern.with_words(self, chosen: [Word]) -> Fern {
   for word in chosen { fern.assign(word) }
   fern
 }
+
+// The same fern at another age.
+pub fn Fern.after(self, unfurlings: Unfurlings) -> Fern { Fern { ..self, unfurlings } }

@@ -31,6 +31,15 @@ pub fn Rect.middle(self) -> Point {
   Point { x: (@left + @right) / 2.0, y: (@top + @bottom) / 2.0 }
 }
 
+pub fn Rect.inset(self, margin: F64) -> Rect {
+  Rect {
+    left: @left + margin,
+    top: @top + margin,
+    right: @right - margin,
+    bottom: @bottom - margin,
+  }
+}
+
 pub fn Rect.is_within(self, distance: F64, point: Point) -> Bool {
   @left - distance <= point.x <= @right + distance
     and @top - distance <= point.y <= @bottom + distance

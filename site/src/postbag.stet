@@ -60,8 +60,7 @@ fn grow_at_random(level: Difficulty, edit rng: Rng) -> Fern {
     grown.assign(word)
   }
 
-  grown.unfurlings = level.unfurlings
-  grown
+  grown.after(level.unfurlings)
 }
 
 fn is_worth_sending(candidate: Order) -> Bool {

@@ -18,3 +18,16 @@ pub spec fn spelled_out(fern: Fern, unfurlings: Int) -> [Letter] {
     unfurled(fern, spelled_out(fern, unfurlings - 1))
   }
 }
+
+// The first letters of a fern, spelled out. No letter ever vanishes, so those that are further
+// along can be dropped at each unfurling.
+pub fn opening(fern: Fern, limit: Size) -> List<Letter> {
+  var tips = copy fern.seed.letters
+  for _ in 0..fern.unfurlings {
+    tips.truncate(limit)
+    tips = tips.flat_map(letter => fern.word_for(letter)?.letters else [letter])
+  }
+
+  tips.truncate(limit)
+  tips
+}

@@ -1,0 +1,39 @@
+.sheet {
+  grid-area: sheet;
+  display: grid;
+  grid-template: minmax(0, 1fr) auto / minmax(0, 1fr);
+  overflow: hidden;
+  border-radius: 3px;
+  background: var(--paper);
+  box-shadow: var(--lifted);
+}
+
+.drawing { position: relative; }
+canvas { position: absolute; inset: 0; width: 100%; height: 100%; }
+
+footer {
+  display: flex;
+  flex-wrap: wrap;
+  align-items: center;
+  justify-content: space-between;
+  gap: 0.25rem 1rem;
+  margin: 0 1rem;
+  padding: 0.5rem 0 0.7rem;
+  border-top: 1px solid var(--rule);
+}
+
+.stages { display: flex; flex-wrap: wrap; align-items: center; gap: 2px; }
+.stage { width: 1.75rem; height: 1.75rem; border-radius: 50%; text-align: center; }
+.stage:hover { background: var(--rule); }
+.stage[aria-pressed="true"] { background: var(--green); color: var(--paper); }
+
+.caption { margin: 0; font-style: italic; }
+.spelled {
+  flex: 0 0 100%;
+  min-width: 0;
+  margin: 0;
+  overflow: hidden;
+  font-size: 0.8rem;
+  white-space: nowrap;
+  text-overflow: ellipsis;
+}

@@ -1,0 +1,122 @@
+// The sheet of paper on which a fern unfurls.
+import browser
+import icons { Icon }
+
+import ./census { Census }
+import ./fern { Fern, Unfurlings }
+import ./geometry { Rect }
+import ./lettering { Letters }
+import ./paint
+import ./sketch { Lens }
+import ./spelling
+
+const spelled_letters = 120
+
+// Less is drawn while the fern is moving, so that even the largest moves smoothly.
+const moving_detail = 7.0
+
+pub view Sheet(fern: Fern) {
+  // The fern's `age` glides toward the unfurling that was asked for.
+  var wanted_stage: Unfurlings = fern.unfurlings
+  var age = 0.0
+  live stage: Unfurlings = min(@wanted_stage, fern.unfurlings)
+  live is_moving = @age != F64(@stage)
+
+  fn replay() {
+    @wanted_stage = fern.unfurlings
+    @age = 0.0
+  }
+
+  task regrow {
+    restart on fern.seed, fern.words
+
+    replay()
+  }
+
+  task unfurl {
+    run while @is_moving
+
+    if Window.matches_media("(prefers-reduced-motion: reduce)") { @age = F64(@stage) }
+    var last_frame = await Window.next_frame()
+    while @is_moving {
+      now = await Window.next_frame()
+      step = (now - last_frame) / 1000.0 * max(1.6, F64(fern.unfurlings) / 2.8)
+      last_frame = now
+      @age = F64(@stage).clamp(@age - step, @age + step)
+    }
+  }
+
+  <section class="sheet" aria-label="Your fern">
+    <Drawing fern={fern} age={@age} is_moving={@is_moving}/>
+    <footer>
+      <div class="stages" role="group" aria-label="Unfurlings shown">
+        <button
+          class="icon ghost small"
+          aria-label="Unfurl again"
+          data-tip="Unfurl again"
+          on.click={replay()}
+        >
+          <Icon name={icons.play}/>
+        </button>
+        for count in 0..=fern.unfurlings {
+          <button
+            class="plain stage"
+            aria-label="Show {count.with_noun("unfurling", "unfurlings")}"
+            aria-pressed={count == @stage}
+            on.click={@wanted_stage = count}
+          >
+            "{count}"
+          </button>
+        }
+      </div>
+      <Caption fern={fern.after(@stage)}/>
+    </footer>
+  </section>
+}
+
+view Caption(fern: Fern) {
+  census = Census.of(fern)
+
+  <p class="caption">
+    "After {fern.unfurlings.with_noun("unfurling", "unfurlings")}: "
+    "{census.all_leaves().with_noun("leaf", "leaves")} and {census.buds.with_noun("bud", "buds")}"
+  </p>
+  <p class="spelled" aria-hidden="true">
+    <Letters letters={spelling.opening(fern, spelled_letters)}/>
+  </p>
+}
+
+view Drawing(fern: Fern, age: F64, is_moving: Bool) {
+  var canvas: HTMLCanvasElement? = none
+  var frame: Rect? = none
+  live planting = @frame.map(it => sketch.fit(fern, it.inset(16.0)))
+
+  fn measure(element: HTMLCanvasElement) {
+    @canvas = element
+    ResizeObserver(_ => {
+      (width, height) = (F64(element.client_width), F64(element.client_height))
+      @frame = if min(width, height) > 50.0 { Rect.sized(width, height) } else { none }
+    }).observe(element)
+  }
+
+  task repaint {
+    restart on fern, age, is_moving, @frame
+
+    (some(element), some(window_frame), some(place)) = (@canvas, @frame, @planting) else return
+    pen = paint.fresh_pen(element, window_frame, window.device_pixel_ratio) else return
+    lens = Lens {
+      window: window_frame,
+      detail: if is_moving { moving_detail } else { sketch.fine_detail },
+    }
+
+    paint.fern(pen, sketch.of(fern, age, place, lens), place)
+  }
+
+  <div class="drawing">
+    <canvas
+      role="img"
+      aria-label="A fern grown from {fern.seed.spelling()}"
+      on.mount={measure(element)}
+    ></canvas>
+  </div>
+}
