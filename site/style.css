@@ -8,6 +8,7 @@
   --font-size: 1rem;
   --radius: 5px;
   --paper: #f7f1df;
+  --slip: #fffcf2;
   --faded: #665f49;
   --rule: #ddd3b6;
   --green: #2f5d3a;
@@ -49,3 +50,25 @@ body { background: #17271f; }
 }
 
 .letters { font-weight: 700; letter-spacing: 0.08em; }
+
+.panel {
+  display: flex;
+  flex-direction: column;
+  gap: 1rem;
+  overflow-y: auto;
+  padding: 1.1rem;
+  border-radius: 3px;
+  background: var(--paper);
+  box-shadow: var(--lifted);
+}
+
+.panel > * { flex: none; }
+.brief { grid-area: brief; }
+.words { grid-area: words; }
+.panel p { margin: 0; }
+.panel h2 { margin: 0 0 0.4rem; font-size: 1.05rem; font-weight: 600; letter-spacing: 0; }
+.panel h2 small { color: var(--faded); font-size: 0.9rem; font-style: italic; font-weight: 400; }
+.panel .aside { margin-top: 0.4rem; color: var(--faded); font-size: 0.9rem; font-style: italic; }
+
+.tally { --row-background: var(--paper); border: 0; border-radius: 0; background: none; }
+.tally :is(th, td) { height: auto; padding: 0.2rem 0.3rem; border-color: var(--rule); background: none; font-size: 0.9rem; }

@@ -72,6 +72,12 @@ pub fn Fern.unassign(edit self, letter: Letter) {
   _ = @words.remove(place)
 }
 
+// The same fern with this word, or without it if it's there already.
+pub fn Fern.toggled(take self, word: Word) -> Fern {
+  if @words.has(word) { @unassign(word.initial()) } else { @assign(word) }
+  self
+}
+
 // The same seed with just these words. Any that are beyond the allowance are left out.
 pub fn Fern.with_words(self, chosen: [Word]) -> Fern {
   claim result.seed == @seed and result.unfurlings == @unfurlings
@@ -84,3 +90,16 @@ pub fn Fern.with_words(self, chosen: [Word]) -> Fern {
 
 // The same fern at another age.
 pub fn Fern.after(self, unfurlings: Unfurlings) -> Fern { Fern { ..self, unfurlings } }
+
+// The letters that have sprouted by the last unfurling, in the order that they first appear.
+pub fn Fern.letters(self) -> List<Letter> {
+  var found = Set.of(@seed.letters)
+  for _ in 0..@unfurlings {
+    sprouting = @words.filter(word => found.has(word.initial()))
+    for letter in sprouting.flat_map(word => word.letters) { found.add(letter) }
+  }
+
+  var letters = List<Letter>()
+  for letter in found { letters.push(letter) }
+  letters
+}

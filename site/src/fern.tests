@@ -14,3 +14,9 @@ test "a word beyond the allowance is refused until another is taken back" {
   expect fern.assign(words.named("NUT"))
   expect fern == fern_of("FERN EEL NUT", allowance: 2)
 }
+
+test "a fern has only the letters that have had time to sprout" {
+  expect words.spell(fern_of("FERN EEL LILY YAM OAK", unfurlings: 0).letters()) == "FERN"
+  expect words.spell(fern_of("FERN EEL LILY YAM OAK", unfurlings: 2).letters()) == "FERNLIY"
+  expect words.spell(fern_of("FERN EEL LILY YAM OAK", unfurlings: 9).letters()) == "FERNLIYAM"
+}

@@ -83,12 +83,7 @@ fn shortcuts(source: Fern) -> List<Fern> {
 fn near_misses(source: Fern) -> List<Fern> {
   swaps =
     words.all.filter(word => source.has_word_for(word.initial()) and not source.words.has(word))
-  swaps.map(word => swapped(copy source, word))
-}
-
-fn swapped(take source: Fern, word: Word) -> Fern {
-  source.assign(word)
-  source
+  swaps.map(word => (copy source).toggled(word))
 }
 
 type Topic = main_share | absence | second_share | exact_count | comparison | size

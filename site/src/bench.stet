@@ -1,0 +1,28 @@
+// The workbench, where a fern is shown beside the words that it's made of.
+import ./fern { Fern }
+import ./picker { Picker }
+import ./sheet { Sheet }
+import ./tally { Tally }
+import ./words { Letter }
+
+// The children say what the fern is for.
+pub view Bench(fern: Fern, children: view(), on.change: Fern) {
+  var letter: Letter = (fern.words.last() else fern.seed).initial()
+
+  <div class="bench">
+    <div class="panel brief">children()</div>
+    <Sheet fern={fern}/>
+    <div class="panel words">
+      <Picker
+        fern={fern}
+        letter={@letter}
+        on.select={@letter = value}
+        on.toggle={on.change(fern.toggled(value))}
+      />
+      <section>
+        <h2>"Leaves " <small>"after {fern.unfurlings.with_noun("unfurling")}"</small></h2>
+        <Tally fern={fern}/>
+      </section>
+    </div>
+  </div>
+}

@@ -1,0 +1,43 @@
+import test_tabs { BrowserTab, css, open_tab }
+
+with test_tabs
+
+fn chosen(tab: BrowserTab) -> List<Text> { tab.texts(css(".chosen li:not(.vacant)")) }
+fn tally(tab: BrowserTab) -> List<Text> { tab.texts(css(".tally tbody td")) }
+
+test "the tally follows the words" {
+  tab = open_tab("/")
+  expect chosen(tab) == ["E → EEL", "R → REED"]
+  expect tally(tab) == ["L", "86.0%", "37", "D", "9.3%", "4", "F", "2.3%", "1", "N", "2.3%", "1"]
+  tab.click("RILL")
+  expect chosen(tab) == ["E → EEL", "R → RILL"]
+  expect tally(tab) == ["L", "79.3%", "23", "I", "13.7%", "4", "F", "3.4%", "1", "N", "3.4%", "1"]
+}
+
+test "a third word has to wait until one is taken back" {
+  tab = open_tab("/")
+  tab.click("Letter N")
+  expect tab.is_disabled("NUT") and tab.is_visible("No words to spare. Take one back first.")
+  tab.click("Take back REED")
+  tab.click("NUT")
+  expect chosen(tab) == ["E → EEL", "N → NUT"]
+}
+
+test "pressing a chosen word again takes it back" {
+  tab = open_tab("/")
+  tab.click("REED")
+  tab.click("Take back EEL")
+  expect chosen(tab) == []
+  expect tab.texts(css(".tile:not(.absent)")) == ["E", "F", "N", "R"]
+}
+
+test "a word is marked as unused once its letter has gone" {
+  tab = open_tab("/")
+  tab.click("Take back REED")
+  tab.click("Letter L")
+  tab.click("LILY")
+  expect tab.count(css(".idle")) == 0
+  tab.click("Take back EEL")
+  expect tab.texts(css(".idle")) == ["L → LILY"]
+  expect tab.is_visible("There’s no L in this fern yet.")
+}

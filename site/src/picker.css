@@ -1,0 +1,42 @@
+.chosen { display: grid; grid-template-columns: 1fr 1fr; gap: 0.3rem; margin: 0; padding: 0; list-style: none; outline: none; }
+.chosen li {
+  display: flex;
+  align-items: center;
+  gap: 0.2rem;
+  height: 2rem;
+  margin: 0;
+  padding-left: 0.55rem;
+  border: 1px solid var(--rule);
+  border-radius: 1rem;
+  background: var(--slip);
+  font-size: 0.82rem;
+  white-space: nowrap;
+}
+.chosen .vacant { border: 1px dashed #b9ad8a; background: none; }
+.chosen .idle > :global(span) { opacity: 0.5; text-decoration: line-through; }
+.chosen button { display: grid; place-items: center; width: 1.6rem; height: 100%; margin-left: auto; color: var(--faded); }
+.chosen button:hover { color: var(--rust); }
+.arrow { color: var(--faded); }
+
+.tiles { display: grid; grid-template-columns: repeat(9, 1fr); gap: 3px; }
+.choices { display: grid; grid-template-columns: repeat(3, 1fr); gap: 0.3rem; }
+
+.tile, .choice {
+  border: 1px solid var(--rule);
+  background: var(--slip);
+  text-align: center;
+}
+
+/* A letter that has a word is round, like its tag on the fern, and the others are leaf-shaped. */
+.tile { aspect-ratio: 1; border-radius: 45% 3px; }
+.tile.absent { border-color: transparent; background: none; }
+.tile.absent :global(span) { color: #857d65 !important; font-weight: 400; }
+.tile.has-word { border-radius: 50%; }
+.choice { height: 2.3rem; border-radius: var(--radius); font-size: 0.9rem; }
+.choice:disabled { opacity: 0.45; }
+.tile:hover, .choice:enabled:hover { border-color: var(--green); }
+.tile[aria-pressed="true"], .choice[aria-pressed="true"] {
+  border-color: var(--green);
+  background: #eef3d8;
+  box-shadow: inset 0 0 0 1px var(--green);
+}
