@@ -72,3 +72,12 @@ body { background: #17271f; }
 
 .tally { --row-background: var(--paper); border: 0; border-radius: 0; background: none; }
 .tally :is(th, td) { height: auto; padding: 0.2rem 0.3rem; border-color: var(--rule); background: none; font-size: 0.9rem; }
+
+.panel .how {
+  margin-top: auto;
+  padding-top: 0.7rem;
+  border-top: 1px solid var(--rule);
+  color: var(--faded);
+  font-size: 0.88rem;
+  line-height: 1.35;
+}

@@ -1,16 +1,13 @@
 import widgets/tooltips
 
-import ./postbag
-import ./bench { Bench }
-
-var growing = postbag.order_numbered(1).source.with_words(postbag.starting_words(1))
+import ./orders { Orders }
 
 view Page() {
   <div class="desk light">
     <header class="masthead">
       <h1>"A Fern of Acrostics"</h1>
     </header>
-    <main><Bench fern={@growing} on.change={@growing = value}></Bench></main>
+    <main><Orders/></main>
     <tooltips.Tooltips/>
   </div>
 }

@@ -7,7 +7,13 @@ import ./words { Letter }
 
 // The children say what the fern is for.
 pub view Bench(fern: Fern, children: view(), on.change: Fern) {
-  var letter: Letter = (fern.words.last() else fern.seed).initial()
+  var letter: Letter = first_letter(fern)
+
+  task follow_seed {
+    restart on fern.seed
+
+    @letter = first_letter(fern)
+  }
 
   <div class="bench">
     <div class="panel brief">children()</div>
@@ -26,3 +32,5 @@ pub view Bench(fern: Fern, children: view(), on.change: Fern) {
     </div>
   </div>
 }
+
+fn first_letter(fern: Fern) -> Letter { (fern.words.last() else fern.seed).initial() }

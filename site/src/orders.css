@@ -1,0 +1,36 @@
+header { display: flex; align-items: center; justify-content: space-between; margin: -0.3rem -0.4rem; }
+header > h2:not(:first-child) { margin: 0; font-size: 1.2rem; }
+
+blockquote {
+  margin: 0;
+  padding: 0.75rem 0.9rem;
+  border: 0;
+  background: var(--slip);
+  box-shadow: 0 1px 4px rgb(70 55 20 / 0.25);
+  color: inherit;
+  font-style: italic;
+  line-height: 1.35;
+  rotate: -0.8deg;
+}
+cite { display: block; margin-top: 0.3rem; color: var(--faded); font-size: 0.9rem; font-style: normal; text-align: right; }
+
+.wishes { display: grid; gap: 0.55rem; margin: -0.3rem 0 0; padding: 0; list-style: none; }
+.wishes li { display: grid; grid-template-columns: auto 1fr; gap: 0 0.6rem; margin: 0; line-height: 1.25; }
+.wishes small { color: var(--rust); font-size: 0.9rem; font-style: italic; }
+.wishes .met small { color: var(--green); }
+
+.mark {
+  grid-row: span 2;
+  display: grid;
+  place-items: center;
+  width: 1.6rem;
+  height: 1.6rem;
+  margin-top: 0.2rem;
+  border: 1px solid;
+  border-radius: 50%;
+  color: var(--rust);
+  transition: background 0.3s;
+}
+.met .mark { border-color: var(--green); background: var(--green); color: var(--paper); }
+
+.hints { margin-top: -0.4rem; font-size: 0.95rem; text-align: center; }

@@ -1,0 +1,108 @@
+// The screen where a collector's order is read and filled.
+import icons { Icon }
+
+import ./bench { Bench }
+import ./census { Census }
+import ./collectors
+import ./fern { Fern }
+import ./lettering { Letters }
+import ./order { Order }
+import ./postbag { OrderNumber }
+import ./saved
+import ./wording
+import ./words { Word }
+
+pub view Orders() {
+  live number: OrderNumber = saved.book.open_order
+  live sent = postbag.order_numbered(@number)
+  live draft = saved.book.draft(@number, @sent)
+
+  <Bench fern={@draft} on.change={saved.keep_draft(@number, value)}>
+    <Pager number={@number}/>
+    <Request number={@number} sent={@sent}/>
+    <Wishes sent={@sent} draft={@draft}/>
+    <Hints sent={@sent} draft={@draft} key={@number}/>
+    <p class="how">
+      "At each unfurling, every letter that has a word sprouts it as a smaller frond. "
+      "Letters with no word end as leaves. The rest stay curled as buds, and aren’t counted."
+    </p>
+  </Bench>
+}
+
+view Pager(number: OrderNumber) {
+  fn turn(by: Int) { saved.open_order(OrderNumber.of(number + by) else return) }
+
+  <header>
+    <button
+      class="icon ghost small"
+      aria-label="Previous order"
+      disabled={number == 1}
+      on.click={turn(-1)}
+    >
+      <Icon name={icons.chevron_left}/>
+    </button>
+    <h2>"Order {number} " <small>"of {postbag.last_number}"</small></h2>
+    <button
+      class="icon ghost small"
+      aria-label="Next order"
+      disabled={number == postbag.last_number}
+      on.click={turn(1)}
+    >
+      <Icon name={icons.chevron_right}/>
+    </button>
+  </header>
+}
+
+view Request(number: OrderNumber, sent: Order) {
+  collector = collectors.behind(number)
+
+  <blockquote>
+    <p>"“{collector.note}”"</p>
+    <cite>{collector.name}</cite>
+  </blockquote>
+  <p class="terms">
+    "Grow " <Letters letters={sent.source.seed.letters}/> " with up to "
+    <b>{sent.source.allowance.with_noun("word")}</b> ". After "
+    <b>{sent.source.unfurlings.with_noun("unfurling")}</b> " it must have:"
+  </p>
+}
+
+view Wishes(sent: Order, draft: Fern) {
+  live census = Census.of(draft)
+
+  <ul class="wishes" aria-live="polite">
+    for i, asked in sent.wishes key i {
+      is_met = asked.is_met_by(@census)
+      <li class.met={is_met}>
+        <span class="mark" role="img" aria-label={if is_met { "Met" } else { "Not met" }}>
+          <Icon name={if is_met { icons.check } else { icons.x }}/>
+        </span>
+        <b>{wording.request(asked)}</b>
+        <small>"Yours has {wording.standing(asked, @census)}"</small>
+      </li>
+    }
+  </ul>
+}
+
+// Each hint gives away a word of the fern that the order was derived from.
+view Hints(sent: Order, draft: Fern) {
+  var told = List<Word>()
+  live untold =
+    sent.source.words.first_where(word => not draft.words.has(word) and not @told.has(word))
+
+  <div class="hints">
+    <p role="status">
+      if not @told.is_empty() { "One fern that would do has " }
+      for i, word in @told key i {
+        if i > 0 {
+          if i + 1 == @told.size { " and " } else { ", " }
+        }
+        <Letters letters={word.letters}/>
+      }
+      if not @told.is_empty() { "." }
+    </p>
+    if @untold is some(word) and not sent.is_filled_by(draft) {
+      <button class="link" on.click={@told.push(word)}>"Ask for a hint"</button>
+    }
+  </div>
+}

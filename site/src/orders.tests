@@ -1,0 +1,53 @@
+import test_tabs { BrowserTab, css, open_blank_tab, open_tab }
+
+with test_tabs
+
+fn chosen(tab: BrowserTab) -> List<Text> { tab.texts(css(".chosen li:not(.vacant)")) }
+
+test "each wish says how the fern stands, and is ticked once it's met" {
+  tab = open_tab("/")
+  expect tab.texts(css(".terms"))
+    == ["Grow FERN with up to 2 words. After 4 unfurlings it must have:"]
+  expect tab.texts(css(".wishes b")) == ["At least 90% L leaves", "No D leaves"]
+  expect tab.texts(css(".wishes small")) == ["Yours has 86.0%", "Yours has 4"]
+  expect tab.count(css(".met")) == 0
+  tab.click("RILL")
+  expect tab.texts(css(".met b")) == ["No D leaves"]
+  tab.click("REEL")
+  expect tab.texts(css(".met small")) == ["Yours has 95.3%", "Yours has 0"]
+}
+
+test "looking at an earlier unfurling doesn't change how the fern is judged" {
+  tab = open_tab("/")
+  tab.click("Show 0 unfurlings")
+  expect tab.texts(css(".wishes small")) == ["Yours has 86.0%", "Yours has 4"]
+}
+
+test "each order keeps its own words, even after a reload" {
+  tab = open_tab("/")
+  expect tab.is_disabled("Previous order")
+  tab.click("ROOT")
+  tab.click("Next order")
+  expect chosen(tab) == [] and tab.is_visible("C grows into…")
+  tab.click("CEDAR")
+  tab.reload()
+  expect tab.is_visible("Order 2 of 100") and chosen(tab) == ["C → CEDAR"]
+  tab.click("Previous order")
+  expect chosen(tab) == ["E → EEL", "R → ROOT"]
+}
+
+test "a hint names a word that's missing, and stays with its order" {
+  tab = open_tab("/")
+  tab.click("Ask for a hint")
+  expect tab.texts(css(".hints")) == ["One fern that would do has REEL."]
+  tab.click("Next order")
+  expect tab.texts(css(".hints")) == ["Ask for a hint"]
+}
+
+test "a saved draft can't change an order's terms" {
+  tab = open_blank_tab()
+  tab.store(:local, "notebook", `{"drafts": [[1, "OAK-9-EEL-REEL-NUT"]]}`)
+  tab.visit("/")
+  expect chosen(tab) == ["E → EEL", "R → REEL"]
+  expect tab.texts(css(".caption")) == ["After 4 unfurlings: 43 leaves and 47 buds"]
+}
