@@ -81,3 +81,5 @@ body { background: #17271f; }
   font-size: 0.88rem;
   line-height: 1.35;
 }
+
+.press { min-height: 2.6rem; font-size: 1.05rem; }

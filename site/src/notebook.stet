@@ -1,12 +1,22 @@
 // Everything that's kept between visits. Ferns are kept as recipes, and checked as they're read.
 import json { Json }
+import time { Date }
 
 import ./fern { Fern }
 import ./order { Order }
 import ./postbag { OrderNumber }
 import ./recipe
+import ./specimen { Specimen }
 
-pub data Notebook { open_order: OrderNumber = 1, drafts: Map<Int, Text> = Map() }
+pub data Entry { recipe: Text, order_number: OrderNumber?, day: Date }
+pub Entry is Json
+
+pub data Notebook {
+  open_order: OrderNumber = 1,
+  drafts: Map<Int, Text> = Map(),
+  pressed: List<Entry> = [],
+}
+
 pub Notebook is Json
 
 // The player's attempt at an order. Whatever was saved, it's grown on the order's own terms.
@@ -16,4 +26,39 @@ pub fn Notebook.draft(self, number: OrderNumber, sent: Order) -> Fern {
 
   saved = recipe.read(@drafts.get(number) else "")
   sent.source.with_words(saved?.words else postbag.starting_words(number))
+}
+
+pub fn Notebook.has_filled(self, number: OrderNumber) -> Bool {
+  @pressed.any(entry => entry.order_number == number)
+}
+
+// Presses a fern for a collector, in place of any that was pressed for the same order before.
+pub fn Notebook.fill(edit self, number: OrderNumber, sent: Order, fern: Fern, day: Date) -> Bool {
+  claim result == sent.is_filled_by(fern)
+  claim if result { @has_filled(number) } else { identical(self, old self) }
+  claim every entry in old @pressed { entry.order_number == number or @pressed.has(entry) }
+
+  if not sent.is_filled_by(fern) { return false }
+  @pressed.retain(entry => entry.order_number != number)
+  @pressed.push(Entry { recipe: recipe.write(fern), order_number: number, day })
+  true
+}
+
+// The first order after this one that's still unfilled, going round to the start if need be.
+pub fn Notebook.next_unfilled(self, after: OrderNumber) -> OrderNumber? {
+  for step in 0..postbag.last_number {
+    number: OrderNumber = (after + step) % postbag.last_number + 1
+    if not @has_filled(number) { return number }
+  }
+
+  none
+}
+
+// The herbarium, newest first.
+pub fn Notebook.specimens(self) -> List<Specimen> {
+  @pressed.reversed().filter_map(entry => Specimen {
+    fern: try recipe.read(entry.recipe),
+    order_number: entry.order_number,
+    day: entry.day,
+  })
 }

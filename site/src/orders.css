@@ -34,3 +34,16 @@ cite { display: block; margin-top: 0.3rem; color: var(--faded); font-size: 0.9re
 .met .mark { border-color: var(--green); background: var(--green); color: var(--paper); }
 
 .hints { margin-top: -0.4rem; font-size: 0.95rem; text-align: center; }
+
+.stamp {
+  display: inline-block;
+  padding: 0 0.3rem;
+  border: 1.5px solid;
+  border-radius: 3px;
+  color: var(--rust);
+  font-size: 0.7rem;
+  letter-spacing: 0.1em;
+  text-transform: uppercase;
+  vertical-align: 0.15em;
+  rotate: -6deg;
+}

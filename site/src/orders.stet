@@ -9,6 +9,8 @@ import ./lettering { Letters }
 import ./order { Order }
 import ./postbag { OrderNumber }
 import ./saved
+import ./showcase { Showcase }
+import ./specimen { Specimen }
 import ./wording
 import ./words { Word }
 
@@ -16,17 +18,43 @@ pub view Orders() {
   live number: OrderNumber = saved.book.open_order
   live sent = postbag.order_numbered(@number)
   live draft = saved.book.draft(@number, @sent)
+  var pressed: Specimen? = none
 
   <Bench fern={@draft} on.change={saved.keep_draft(@number, value)}>
     <Pager number={@number}/>
     <Request number={@number} sent={@sent}/>
     <Wishes sent={@sent} draft={@draft}/>
+    <button
+      class="primary press"
+      disabled={not @sent.is_filled_by(@draft)}
+      on.click={@pressed = saved.fill(@number, @sent, @draft)}
+    >
+      "Press this fern"
+    </button>
     <Hints sent={@sent} draft={@draft} key={@number}/>
     <p class="how">
       "At each unfurling, every letter that has a word sprouts it as a smaller frond. "
       "Letters with no word end as leaves. The rest stay curled as buds, and aren’t counted."
     </p>
   </Bench>
+  if @pressed is some(shown) {
+    <Showcase specimen={shown} on.close={@pressed = none}>
+      if saved.book.next_unfilled(@number) is some(next) {
+        <button
+          class="primary"
+          autofocus
+          on.click={
+            @pressed = none
+            saved.open_order(next)
+          }
+        >
+          "On to order {next}"
+        </button>
+      } else {
+        <p>"That’s every order filled. No collector could ask for more."</p>
+      }
+    </Showcase>
+  }
 }
 
 view Pager(number: OrderNumber) {
@@ -41,7 +69,10 @@ view Pager(number: OrderNumber) {
     >
       <Icon name={icons.chevron_left}/>
     </button>
-    <h2>"Order {number} " <small>"of {postbag.last_number}"</small></h2>
+    <h2>
+      "Order {number} " <small>"of {postbag.last_number}"</small>
+      if saved.book.has_filled(number) { " " <span class="stamp">"Filled"</span> }
+    </h2>
     <button
       class="icon ghost small"
       aria-label="Next order"

@@ -51,3 +51,33 @@ test "a saved draft can't change an order's terms" {
   expect chosen(tab) == ["E → EEL", "R → REEL"]
   expect tab.texts(css(".caption")) == ["After 4 unfurlings: 43 leaves and 47 buds"]
 }
+
+test "a fern can be pressed once it fills the order, and that leads on to the next" {
+  tab = open_tab("/")
+  expect tab.is_disabled("Press this fern") and tab.count(css(".stamp")) == 0
+  tab.click("REEL")
+  tab.click("Press this fern")
+  expect tab.texts(css("dialog h2")) == ["Fernopteris eelifolia var. reelata"]
+  label = tab.texts(css("dialog li"))
+  expect label[..2] == ["FERN, with EEL and REEL", "43 leaves after 4 unfurlings"]
+  expect label[2].starts_with("Grown for Lady Lavinia Loam, ")
+  tab.click("On to order 2")
+  expect tab.is_visible("Order 2 of 100") and tab.count(css("dialog")) == 0
+  tab.click("Previous order")
+  expect tab.count(css(".stamp")) == 1
+}
+
+test "following the hints fills a hard order" {
+  tab = open_blank_tab()
+  tab.store(:local, "notebook", `{"open_order": 100}`)
+  tab.visit("/")
+  expect tab.is_disabled("Next order")
+  for _ in 0..4 { tab.click("Ask for a hint") }
+  for word in tab.texts(css(".hints .letters")) {
+    tab.click("Letter {word.first_bytes(1)}")
+    tab.click(word)
+  }
+
+  tab.click("Press this fern")
+  expect tab.is_visible("On to order 1")
+}

@@ -211,7 +211,7 @@ fn tag(pen: CanvasRenderingContext2D, mark: Mark) {
   capital(pen, mark, mark.pose.at, radius * 1.4, color)
 }
 
-fn disc(pen: CanvasRenderingContext2D, center: Point, radius: F64, color: Str) {
+pub fn disc(pen: CanvasRenderingContext2D, center: Point, radius: F64, color: Str) {
   pen.fill_style = color
   pen.begin_path()
   pen.arc(center.x, center.y, radius, 0, tau)

@@ -1,10 +1,13 @@
 // The notebook that this browser keeps, and the ways in which it changes.
 import storage
+import time { Date }
 
 import ./fern { Fern }
 import ./notebook { Notebook }
+import ./order { Order }
 import ./postbag { OrderNumber }
 import ./recipe
+import ./specimen { Specimen }
 
 live slot = storage.slot("notebook", Notebook {})
 pub live book: Notebook = @slot.value
@@ -14,3 +17,12 @@ pub fn open_order(number: OrderNumber) { @slot.change(it => it.open_order = numb
 pub fn keep_draft(number: OrderNumber, fern: Fern) {
   @slot.change(it => it.drafts[number] = recipe.write(fern))
 }
+
+// Returns none if the fern doesn't fill the order.
+pub fn fill(number: OrderNumber, sent: Order, fern: Fern) -> Specimen? {
+  day = today()
+  is_filled = @slot.change(it => it.fill(number, sent, fern, day))
+  if is_filled { Specimen { fern, order_number: number, day } } else { none }
+}
+
+fn today() -> Date { time.date(Clock.now() + 1m * Window.utc_offset_minutes()) }

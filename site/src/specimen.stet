@@ -1,0 +1,40 @@
+// A pressed fern, and what's written on its label.
+import time { Date }
+
+import ./fern { Fern }
+import ./postbag { OrderNumber }
+import ./words { Word }
+
+// One that wasn't grown to order has no `order_number`, and one that came in a link has no `day`.
+pub data Specimen { fern: Fern, order_number: OrderNumber? = none, day: Date? = none }
+
+// A botanical name, made from the seed and the first two words.
+pub fn Specimen.name(self) -> Text {
+  seed = root_of(@fern.seed)
+  genus = "{seed.first_bytes(1).upper_ascii()}{seed[1..]}opteris"
+  match @fern.words {
+    [] => "{genus} simplex"
+    [only] => "{genus} {root_of(only)}ifolia"
+    [first, second, ..] => "{genus} {root_of(first)}ifolia var. {root_of(second)}ata"
+  }
+}
+
+// A word without its last vowel, so that it can take a Latin ending.
+fn root_of(word: Word) -> Text {
+  spelling = word.spelling().lower_ascii()
+  ends_in_vowel = "aeiouy".has(spelling[spelling.size - 1])
+  spelling.first_bytes(if ends_in_vowel { spelling.size - 1 } else { spelling.size })
+}
+
+// Such as "FERN, with EEL and REED".
+pub fn Specimen.parentage(self) -> Text {
+  spellings = @fern.words.map(word => word.spelling())
+  match spellings {
+    [] => "{@fern.seed.spelling()}, with no words"
+    [only] => "{@fern.seed.spelling()}, with {only}"
+    else => {
+      last = spellings.size - 1
+      "{@fern.seed.spelling()}, with {spellings[..last].join(", ")} and {spellings[last]}"
+    }
+  }
+}
