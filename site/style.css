@@ -40,6 +40,13 @@ body { background: #17271f; }
 
 .masthead h1 { margin: 0; color: inherit; font-size: 1.7rem; font-style: italic; font-weight: 400; }
 
+.masthead [role="tablist"] { margin: 0; border: 0; box-shadow: none; }
+.masthead [role="tab"] { color: #c5cdb8; font-size: 1.05rem; }
+.masthead [role="tab"]:hover { background: none; color: var(--paper); }
+.masthead [role="tab"][aria-selected="true"] { border-color: var(--gold); color: var(--gold); }
+.masthead [role="tab"]:focus-visible { outline-color: var(--gold); }
+[role="tabpanel"] { margin: 0; padding: 0; }
+
 .bench {
   display: grid;
   grid-template: "brief sheet words" minmax(0, 1fr) / 19rem minmax(0, 1fr) 20rem;

@@ -1,13 +1,38 @@
+import widgets/tabs
 import widgets/tooltips
 
+import ./herbarium { Herbarium }
 import ./orders { Orders }
+
+table Room  | title: Str {
+  orders    | "Orders"
+  herbarium | "Herbarium"
+}
+
+var room = Room.orders
 
 view Page() {
   <div class="desk light">
     <header class="masthead">
       <h1>"A Fern of Acrostics"</h1>
+      <tabs.Tabs
+        id="rooms"
+        aria-label="Rooms"
+        items={Room.all}
+        selected={@room}
+        on.select={@room = value}
+      >
+        view label(it) { {it.title} }
+      </tabs.Tabs>
     </header>
-    <main><Orders/></main>
+    <main>
+      <tabs.Panel id="rooms">
+        match @room {
+          :orders => <Orders/>
+          :herbarium => <Herbarium/>
+        }
+      </tabs.Panel>
+    </main>
     <tooltips.Tooltips/>
   </div>
 }
