@@ -1,12 +1,15 @@
 import widgets/tabs
+import widgets/toasts
 import widgets/tooltips
 
+import ./greenhouse { Greenhouse }
 import ./herbarium { Herbarium }
 import ./orders { Orders }
 
-table Room  | title: Str {
-  orders    | "Orders"
-  herbarium | "Herbarium"
+table Room   | title: Str {
+  orders     | "Orders"
+  greenhouse | "Greenhouse"
+  herbarium  | "Herbarium"
 }
 
 var room = Room.orders
@@ -29,10 +32,12 @@ view Page() {
       <tabs.Panel id="rooms">
         match @room {
           :orders => <Orders/>
+          :greenhouse => <Greenhouse/>
           :herbarium => <Herbarium/>
         }
       </tabs.Panel>
     </main>
+    <toasts.ToastList/>
     <tooltips.Tooltips/>
   </div>
 }

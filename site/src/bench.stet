@@ -16,7 +16,13 @@ pub view Bench(fern: Fern, children: view(), on.change: Fern) {
   }
 
   <div class="bench">
-    <div class="panel brief">children()</div>
+    <div class="panel brief">
+      children()
+      <p class="how">
+        "At each unfurling, every letter that has a word sprouts it as a smaller frond. "
+        "Letters with no word end as leaves. The rest stay curled as buds, and aren’t counted."
+      </p>
+    </div>
     <Sheet fern={fern}/>
     <div class="panel words">
       <Picker

@@ -8,8 +8,8 @@ pub type Unfurlings = Int where 0 <= it <= most_unfurlings
 pub type Allowance = Int where 1 <= it <= most_words
 
 pub type Fern {
-  pub seed: Word,
-  pub unfurlings: Unfurlings,
+  pub readonly seed: Word,
+  pub readonly unfurlings: Unfurlings,
   pub readonly allowance: Allowance,
   pub readonly words: List<Word>,
 }
@@ -103,3 +103,6 @@ pub fn Fern.letters(self) -> List<Letter> {
   for letter in found { letters.push(letter) }
   letters
 }
+
+// The same words, growing from another seed.
+pub fn Fern.sown_from(self, seed: Word) -> Fern { Fern { ..self, seed } }

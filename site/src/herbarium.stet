@@ -1,5 +1,6 @@
 // The screen where pressed specimens are kept.
 import browser
+import widgets/toasts
 
 import ./plate
 import ./postbag
@@ -35,7 +36,28 @@ pub view Herbarium() {
     </ul>
   </section>
   if @opened is some(shown) {
-    <Showcase specimen={shown} on.close={@opened = none}></Showcase>
+    <Showcase specimen={shown} on.close={@opened = none}>
+      if shown.order_number is none {
+        <button
+          class="ghost"
+          on.click={
+            @opened = none
+            discard(shown)
+          }
+        >
+          "Discard"
+        </button>
+      }
+    </Showcase>
+  }
+}
+
+action discard(pressed: Specimen) {
+  overlap if running
+
+  saved.discard(pressed.fern)
+  if await toasts.show_with_button("The specimen was discarded.", "Undo") {
+    _ = saved.keep(pressed.fern, pressed.day)
   }
 }
 

@@ -2,11 +2,12 @@
 import json { Json }
 import time { Date }
 
-import ./fern { Fern }
+import ./fern { Fern, most_words }
 import ./order { Order }
 import ./postbag { OrderNumber }
 import ./recipe
 import ./specimen { Specimen }
+import ./words
 
 pub data Entry { recipe: Text, order_number: OrderNumber?, day: Date }
 pub Entry is Json
@@ -14,6 +15,7 @@ pub Entry is Json
 pub data Notebook {
   open_order: OrderNumber = 1,
   drafts: Map<Int, Text> = Map(),
+  greenhouse: Text = "",
   pressed: List<Entry> = [],
 }
 
@@ -26,6 +28,11 @@ pub fn Notebook.draft(self, number: OrderNumber, sent: Order) -> Fern {
 
   saved = recipe.read(@drafts.get(number) else "")
   sent.source.with_words(saved?.words else postbag.starting_words(number))
+}
+
+pub fn Notebook.greenhouse_fern(self) -> Fern {
+  recipe.read(@greenhouse) else Fern(words.named("FROND"), 8, most_words)
+    .with_words(["ROOT", "OTTER", "EEL"].map(spelling => words.named(spelling)))
 }
 
 pub fn Notebook.has_filled(self, number: OrderNumber) -> Bool {
@@ -42,6 +49,20 @@ pub fn Notebook.fill(edit self, number: OrderNumber, sent: Order, fern: Fern, da
   @pressed.retain(entry => entry.order_number != number)
   @pressed.push(Entry { recipe: recipe.write(fern), order_number: number, day })
   true
+}
+
+// Presses a fern that wasn't grown to order. The same fern is only kept once.
+pub fn Notebook.keep(edit self, fern: Fern, day: Date) {
+  @discard(fern)
+  @pressed.push(Entry { recipe: recipe.write(fern), order_number: none, day })
+}
+
+pub fn Notebook.discard(edit self, fern: Fern) {
+  // A filled order stays filled, even if the same fern was also pressed for pleasure.
+  claim every entry in old @pressed { entry.order_number is none or @pressed.has(entry) }
+
+  written = recipe.write(fern)
+  @pressed.retain(entry => entry.order_number is not none or entry.recipe != written)
 }
 
 // The first order after this one that's still unfilled, going round to the start if need be.

@@ -26,3 +26,13 @@ test "the next order skips those that are filled, and goes round at the end" {
 
   expect book.next_unfilled(7) is none
 }
+
+test "discarding a fern leaves the same fern's order filled" {
+  var book = Notebook {}
+  grown = fern_of("FERN EEL REEL")
+  expect book.fill(1, postbag.order_numbered(1), grown, day)
+  book.keep(grown, day)
+  expect book.specimens().map(it => it.order_number) == [none, 1]
+  book.discard(grown)
+  expect book.specimens().map(it => it.order_number) == [1]
+}

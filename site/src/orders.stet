@@ -32,10 +32,6 @@ pub view Orders() {
       "Press this fern"
     </button>
     <Hints sent={@sent} draft={@draft} key={@number}/>
-    <p class="how">
-      "At each unfurling, every letter that has a word sprouts it as a smaller frond. "
-      "Letters with no word end as leaves. The rest stay curled as buds, and aren’t counted."
-    </p>
   </Bench>
   if @pressed is some(shown) {
     <Showcase specimen={shown} on.close={@pressed = none}>

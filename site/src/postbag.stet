@@ -5,6 +5,7 @@ import random { Rng }
 import ./census { Census }
 import ./fern { Allowance, Fern, Unfurlings }
 import ./order { Order }
+import ./wild
 import ./wish { Wish }
 import ./words { Word }
 
@@ -28,9 +29,10 @@ table difficulty(number: OrderNumber) -> Difficulty {
 pub fn order_numbered(number: OrderNumber) -> Order {
   if number == 1 { return first_order() }
 
+  level = difficulty(number)
   var rng = random.new(number)
   loop {
-    source = grow_at_random(difficulty(number), edit rng)
+    source = wild.fern(level.allowance, level.unfurlings, edit rng)
     if Census.of(source).all_leaves() < fewest_leaves { continue }
     candidate = describe(source, edit rng)
     if is_worth_sending(candidate) { return candidate }
@@ -48,19 +50,6 @@ fn first_order() -> Order {
   asked = [Wish.share_at_least(:l, 90), Wish.none_of(:d)]
   census = Census.of(source)
   Order(source, asked.filter(it => it.is_met_by(census)))
-}
-
-// Each word goes to a letter that appears early, so that it has time to make a difference.
-fn grow_at_random(level: Difficulty, edit rng: Rng) -> Fern {
-  seeds = words.all.filter(word => word.letters.size >= 4)
-  var grown = Fern(seeds[rng.below(seeds.size)], 2, level.allowance)
-  for _ in 0..level.allowance {
-    census = Census.of(grown)
-    word = rng.choice(words.all.filter(it => census.leaves(it.initial()) > 0)) else break
-    grown.assign(word)
-  }
-
-  grown.after(level.unfurlings)
 }
 
 fn is_worth_sending(candidate: Order) -> Bool {

@@ -18,11 +18,21 @@ pub fn keep_draft(number: OrderNumber, fern: Fern) {
   @slot.change(it => it.drafts[number] = recipe.write(fern))
 }
 
+pub fn plant_in_greenhouse(fern: Fern) { @slot.change(it => it.greenhouse = recipe.write(fern)) }
+
 // Returns none if the fern doesn't fill the order.
 pub fn fill(number: OrderNumber, sent: Order, fern: Fern) -> Specimen? {
   day = today()
   is_filled = @slot.change(it => it.fill(number, sent, fern, day))
   if is_filled { Specimen { fern, order_number: number, day } } else { none }
 }
+
+pub fn keep(fern: Fern, pressed_on: Date? = none) -> Specimen {
+  day = pressed_on else today()
+  @slot.change(it => it.keep(fern, day))
+  Specimen { fern, day }
+}
+
+pub fn discard(fern: Fern) { @slot.change(it => it.discard(fern)) }
 
 fn today() -> Date { time.date(Clock.now() + 1m * Window.utc_offset_minutes()) }

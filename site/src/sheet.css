@@ -1,7 +1,7 @@
 .sheet {
   grid-area: sheet;
   display: grid;
-  grid-template: minmax(0, 1fr) auto / minmax(0, 1fr);
+  grid-template: auto minmax(0, 1fr) auto / minmax(0, 1fr);
   overflow: hidden;
   border-radius: 3px;
   background: var(--paper);
@@ -15,7 +15,7 @@ footer {
   display: flex;
   flex-wrap: wrap;
   align-items: center;
-  justify-content: space-between;
+  justify-content: center;
   gap: 0.25rem 1rem;
   margin: 0 1rem;
   padding: 0.5rem 0 0.7rem;
@@ -27,7 +27,7 @@ footer {
 .stage:hover { background: var(--rule); }
 .stage[aria-pressed="true"] { background: var(--green); color: var(--paper); }
 
-.caption { margin: 0; font-style: italic; }
+.caption { margin: 0; padding: 0.9rem 0.5rem 0; font-style: italic; text-align: center; }
 .spelled {
   flex: 0 0 100%;
   min-width: 0;
@@ -35,5 +35,6 @@ footer {
   overflow: hidden;
   font-size: 0.8rem;
   white-space: nowrap;
+  text-align: center;
   text-overflow: ellipsis;
 }

@@ -33,10 +33,20 @@ pub view Sheet(fern: Fern) {
     replay()
   }
 
+  task keep_up {
+    restart on fern.unfurlings
+
+    @wanted_stage = fern.unfurlings
+  }
+
   task unfurl {
     run while @is_moving
 
-    if Window.matches_media("(prefers-reduced-motion: reduce)") { @age = F64(@stage) }
+    if Window.matches_media("(prefers-reduced-motion: reduce)") {
+      @age = F64(@stage)
+      return
+    }
+
     var last_frame = await Window.next_frame()
     while @is_moving {
       now = await Window.next_frame()
@@ -47,6 +57,7 @@ pub view Sheet(fern: Fern) {
   }
 
   <section class="sheet" aria-label="Your fern">
+    <Caption fern={fern.after(@stage)}/>
     <Drawing fern={fern} age={@age} is_moving={@is_moving}/>
     <footer>
       <div class="stages" role="group" aria-label="Unfurlings shown">
@@ -69,7 +80,9 @@ pub view Sheet(fern: Fern) {
           </button>
         }
       </div>
-      <Caption fern={fern.after(@stage)}/>
+      <p class="spelled" aria-hidden="true">
+        <Letters letters={spelling.opening(fern.after(@stage), spelled_letters)}/>
+      </p>
     </footer>
   </section>
 }
@@ -80,9 +93,6 @@ view Caption(fern: Fern) {
   <p class="caption">
     "After {fern.unfurlings.with_noun("unfurling", "unfurlings")}: "
     "{census.all_leaves().with_noun("leaf", "leaves")} and {census.buds.with_noun("bud", "buds")}"
-  </p>
-  <p class="spelled" aria-hidden="true">
-    <Letters letters={spelling.opening(fern, spelled_letters)}/>
   </p>
 }
 

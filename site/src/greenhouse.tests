@@ -1,0 +1,66 @@
+import test_tabs { BrowserTab, css, open_blank_tab }
+
+with test_tabs
+
+fn open_greenhouse(recipe: Str) -> BrowserTab {
+  tab = open_blank_tab()
+  tab.set_reduced_motion(true)
+  tab.store(:local, "notebook", "\{\"greenhouse\": \"{recipe}\"}")
+  tab.visit("/")
+  tab.click("Greenhouse")
+  tab
+}
+
+fn caption(tab: BrowserTab) -> Text { tab.texts(css(".caption")).join("") }
+
+test "billions of tips are counted exactly, however small they're drawn" {
+  tab = open_greenhouse("ACACIA-1-ACACIA-CACTUS-ICICLE-LAUREL-SORREL-UNFURL-RIVER-EIDER")
+  tab.type("Unfurlings", "12")
+  expect caption(tab) == "After 12 unfurlings: 358,554,352 leaves and 2,010,653,966 buds"
+  expect tab.texts(css(".tally tbody td"))[..3] == ["T", "26.8%", "96,377,206"]
+}
+
+test "a seed is picked from the list, and anything else that's typed is dropped" {
+  tab = open_greenhouse("FERN-1-EEL")
+  tab.type("Seed", "tre")
+  tab.press("enter")
+  expect tab.texts(css(".spelled")) == ["TREELEEL"]
+  tab.type("Seed", "triffid")
+  tab.press("enter")
+  tab.press("tab")
+  expect tab.value("Seed") == "TREE" and tab.texts(css(".spelled")) == ["TREELEEL"]
+}
+
+test "a surprise and a clearing can both be taken back" {
+  tab = open_greenhouse("FERN-2-EEL")
+  expect tab.is_disabled("Go back")
+  tab.click("Surprise me")
+  expect tab.is_visible("Your words 4 of 8")
+  tab.click("Clear words")
+  expect tab.is_visible("Your words 0 of 8")
+  for _ in 0..2 { tab.click("Go back") }
+  expect tab.texts(css(".spelled")) == ["FEELEELLRN"] and tab.is_disabled("Go back")
+}
+
+test "a fern that's all buds says so" {
+  tab = open_greenhouse("NOON-2-NOON-ONION-IBIS")
+  tab.type("Unfurlings", "1")
+  expect caption(tab) == "After 1 unfurling: 0 leaves and 18 buds"
+  expect tab.is_visible("There are no leaves, only buds.")
+}
+
+test "a fern that's pressed here fills no order, and can be discarded and brought back" {
+  tab = open_greenhouse("FERN-4-EEL-REEL")
+  for _ in 0..2 {
+    tab.click("Press this fern")
+    tab.click("Close")
+  }
+
+  tab.click("Herbarium")
+  expect tab.texts(css(".summary")) == ["1 specimen, and 0 of 100 orders filled"]
+  tab.click("Fernopteris eelifolia var. reelata")
+  tab.click("Discard")
+  expect tab.count(css(".herbarium li")) == 0
+  tab.click("Undo")
+  expect tab.count(css(".herbarium li")) == 1
+}
