@@ -22,6 +22,8 @@ body { background: #17271f; }
 .desk {
   min-height: 100dvh;
   padding: 0 1.25rem 1.25rem;
+  --secondary: #e9e0c5;
+  --popover: var(--slip);
   background: radial-gradient(ellipse at 50% 30%, #2b4535, #17271f 85%);
   font-variant-numeric: lining-nums;
 }
@@ -43,7 +45,7 @@ body { background: #17271f; }
 .masthead [role="tablist"] { margin: 0; border: 0; box-shadow: none; }
 .masthead [role="tab"] { color: #c5cdb8; font-size: 1.05rem; }
 .masthead [role="tab"]:hover { background: none; color: var(--paper); }
-.masthead [role="tab"][aria-selected="true"] { border-color: var(--gold); color: var(--gold); }
+.masthead [role="tab"][aria-selected="true"] { box-shadow: inset 0 -2px var(--gold); color: var(--gold); }
 .masthead [role="tab"]:focus-visible { outline-color: var(--gold); }
 [role="tabpanel"] { margin: 0; padding: 0; }
 

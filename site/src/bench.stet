@@ -23,7 +23,7 @@ pub view Bench(fern: Fern, children: view(), on.change: Fern) {
         "Letters with no word end as leaves. The rest stay curled as buds, and aren’t counted."
       </p>
     </div>
-    <Sheet fern={fern}/>
+    <Sheet fern={fern} on.pick={@letter = value}/>
     <div class="panel words">
       <Picker
         fern={fern}

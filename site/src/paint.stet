@@ -20,6 +20,9 @@ const lettered_leaf = 36.0
 const lettered_bud = 22.0
 const lettered_frond = 90.0
 
+// A browser won't set type as large as a leaf can be when it's magnified.
+const largest_letter = 200.0
+
 // Gives a canvas as many pixels as the screen has for it, and returns a pen that measures in CSS
 // pixels, on a blank page.
 pub fn fresh_pen(
@@ -113,7 +116,8 @@ fn leaf(pen: CanvasRenderingContext2D, mark: Mark) {
   pen.restore()
 
   if mark.length >= lettered_leaf {
-    (center, size) = (mark.pose.ahead(mark.length * 0.36), mark.length * 0.11 + 5.0)
+    (center, size) =
+      (mark.pose.ahead(mark.length * 0.36), min(mark.length * 0.11 + 5.0, largest_letter))
     disc(pen, center, size * 0.62, look.color)
     capital(pen, mark, center, size, paper)
   }
@@ -198,7 +202,7 @@ fn bud(pen: CanvasRenderingContext2D, mark: Mark) {
     eye = Pose { at: mark.pose.ahead(mark.length * 0.62), angle: mark.pose.angle + pi / 2.0 }
     center = eye.ahead(mark.length * 0.3 * mark.hand)
     disc(pen, center, mark.length * 0.2, color)
-    capital(pen, mark, center, mark.length * 0.3, paper)
+    capital(pen, mark, center, min(mark.length * 0.3, largest_letter), paper)
   }
 }
 
@@ -206,9 +210,9 @@ fn bud(pen: CanvasRenderingContext2D, mark: Mark) {
 fn tag(pen: CanvasRenderingContext2D, mark: Mark) {
   color = foliage.of(mark.letter).color
   radius = min(4.5 + mark.length * 0.014, 13.0)
-  disc(pen, mark.pose.at, radius + 1.0, color)
-  disc(pen, mark.pose.at, radius, paper)
-  capital(pen, mark, mark.pose.at, radius * 1.4, color)
+  disc(pen, mark.middle(), radius + 1.0, color)
+  disc(pen, mark.middle(), radius, paper)
+  capital(pen, mark, mark.middle(), radius * 1.4, color)
 }
 
 pub fn disc(pen: CanvasRenderingContext2D, center: Point, radius: F64, color: Str) {

@@ -1,4 +1,5 @@
 .sheet {
+  position: relative;
   grid-area: sheet;
   display: grid;
   grid-template: auto minmax(0, 1fr) auto / minmax(0, 1fr);
@@ -7,9 +8,6 @@
   background: var(--paper);
   box-shadow: var(--lifted);
 }
-
-.drawing { position: relative; }
-canvas { position: absolute; inset: 0; width: 100%; height: 100%; }
 
 footer {
   display: flex;
@@ -27,7 +25,7 @@ footer {
 .stage:hover { background: var(--rule); }
 .stage[aria-pressed="true"] { background: var(--green); color: var(--paper); }
 
-.caption { margin: 0; padding: 0.9rem 0.5rem 0; font-style: italic; text-align: center; }
+.caption { margin: 0 1rem; padding: 0.55rem 0; border-bottom: 1px solid var(--rule); font-style: italic; text-align: center; }
 .spelled {
   flex: 0 0 100%;
   min-width: 0;

@@ -1,21 +1,16 @@
 // The sheet of paper on which a fern unfurls.
-import browser
 import icons { Icon }
 
 import ./census { Census }
+import ./drawing { Drawing }
 import ./fern { Fern, Unfurlings }
-import ./geometry { Rect }
 import ./lettering { Letters }
-import ./paint
-import ./sketch { Lens }
 import ./spelling
+import ./words { Letter }
 
 const spelled_letters = 120
 
-// Less is drawn while the fern is moving, so that even the largest moves smoothly.
-const moving_detail = 7.0
-
-pub view Sheet(fern: Fern) {
+pub view Sheet(fern: Fern, on.pick: Letter) {
   // The fern's `age` glides toward the unfurling that was asked for.
   var wanted_stage: Unfurlings = fern.unfurlings
   var age = 0.0
@@ -58,7 +53,7 @@ pub view Sheet(fern: Fern) {
 
   <section class="sheet" aria-label="Your fern">
     <Caption fern={fern.after(@stage)}/>
-    <Drawing fern={fern} age={@age} is_moving={@is_moving}/>
+    <Drawing fern={fern} age={@age} is_growing={@is_moving} on.pick={on.pick(value)}/>
     <footer>
       <div class="stages" role="group" aria-label="Unfurlings shown">
         <button
@@ -94,39 +89,4 @@ view Caption(fern: Fern) {
     "After {fern.unfurlings.with_noun("unfurling", "unfurlings")}: "
     "{census.all_leaves().with_noun("leaf", "leaves")} and {census.buds.with_noun("bud", "buds")}"
   </p>
-}
-
-view Drawing(fern: Fern, age: F64, is_moving: Bool) {
-  var canvas: HTMLCanvasElement? = none
-  var frame: Rect? = none
-  live planting = @frame.map(it => sketch.fit(fern, it.inset(16.0)))
-
-  fn measure(element: HTMLCanvasElement) {
-    @canvas = element
-    ResizeObserver(_ => {
-      (width, height) = (F64(element.client_width), F64(element.client_height))
-      @frame = if min(width, height) > 50.0 { Rect.sized(width, height) } else { none }
-    }).observe(element)
-  }
-
-  task repaint {
-    restart on fern, age, is_moving, @frame
-
-    (some(element), some(window_frame), some(place)) = (@canvas, @frame, @planting) else return
-    pen = paint.fresh_pen(element, window_frame, window.device_pixel_ratio) else return
-    lens = Lens {
-      window: window_frame,
-      detail: if is_moving { moving_detail } else { sketch.fine_detail },
-    }
-
-    paint.fern(pen, sketch.of(fern, age, place, lens), place)
-  }
-
-  <div class="drawing">
-    <canvas
-      role="img"
-      aria-label="A fern grown from {fern.seed.spelling()}"
-      on.mount={measure(element)}
-    ></canvas>
-  </div>
 }

@@ -83,7 +83,7 @@ fn Sketcher.crown(edit self, fern: Fern, age: F64, planting: Planting) {
     (stalk, girth, size) = if fern.has_word_for(letter) {
       (0.2, 1.0, 1.0 - 0.22 * lean.abs())
     } else {
-      (0.12, 0.5, 0.36)
+      (if i % 2 == 0 { 0.11 } else { 0.17 }, 0.5, 0.34)
     }
 
     root = Pose { at: planting.root, angle: lean * 0.8 }
@@ -220,5 +220,16 @@ pub fn fit(fern: Fern, frame: Rect) -> Planting {
 }
 
 pub fn Mark.middle(self) -> Point {
-  if @kind == :foot { @pose.at } else { @pose.ahead(@length * 0.55) }
+  @pose.ahead(@length * if @kind == :foot { 0.07 } else { 0.55 })
+}
+
+// The letter of the leaf, bud or frond that's under a finger.
+pub fn Sketch.letter_at(self, point: Point) -> Letter? {
+  touched = @marks.filter(mark => match mark.kind {
+    :leaf | :bud => mark.middle().distance_to(point) <= mark.length / 2.0 + 4.0
+    :foot => mark.middle().distance_to(point) <= 10.0
+    :tuft => false
+  })
+
+  touched.min_by(mark => mark.middle().distance_to(point))?.letter
 }
