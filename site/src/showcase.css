@@ -32,6 +32,7 @@ h2 { margin: 0; font-size: 1.5rem; font-style: italic; font-weight: 400; line-he
 ul { margin: 0; padding: 0; color: var(--faded); list-style: none; }
 li { margin: 0; }
 .actions { display: grid; gap: 0.5rem; margin-top: auto; }
+.pair { display: grid; grid-template-columns: 1fr 1fr; gap: 0.5rem; }
 
 @media (max-width: 46rem) {
   .showcase { flex-direction: column; width: calc(100vw - 1.5rem); }

@@ -1,13 +1,15 @@
 import browser
 import icons { Icon }
 import widgets/dialog
+import widgets/toasts
 
 import ./plate
+import ./recipe
 import ./specimen { Specimen }
 import ./tally { Tally }
 
-// Twice the sheet's own size is sharp on a dense screen.
-const density = 2.0
+const screen_density = 2.0
+const print_density = 4.0
 
 // A specimen at full size. The children are what can be done with it next.
 pub view Showcase(specimen: Specimen, children: view(), on.close) {
@@ -15,7 +17,7 @@ pub view Showcase(specimen: Specimen, children: view(), on.close) {
     <canvas
       role="img"
       aria-label="{specimen.name()}, pressed"
-      on.mount={plate.draw(element, specimen, density)}
+      on.mount={plate.draw(element, specimen, screen_density)}
     ></canvas>
     <div class="notes">
       <header>
@@ -28,7 +30,36 @@ pub view Showcase(specimen: Specimen, children: view(), on.close) {
         for line in plate.particulars(specimen) { <li>{line}</li> }
       </ul>
       <Tally fern={specimen.fern}/>
-      <div class="actions">children()</div>
+      <div class="actions">
+        <div class="pair">
+          <button on.click={await save_picture(specimen)}>
+            <Icon name={icons.download}/>"Save picture"
+          </button>
+          <button on.click={await copy_link(specimen)}><Icon name={icons.link}/>"Copy link"</button>
+        </div>
+        children()
+      </div>
     </div>
   </dialog.Dialog>
+}
+
+fn save_picture(specimen: Specimen) {
+  canvas = document.create_element("canvas")
+  plate.draw(canvas, specimen, print_density)
+  if await canvas.blob("image/png") is some(picture) {
+    Files.download(
+      File([picture], "{recipe.write(specimen.fern).lower_ascii()}.png", type: "image/png")
+    )
+  } else {
+    toasts.show("This browser couldn’t make the picture.", kind: :error)
+  }
+}
+
+fn copy_link(specimen: Specimen) {
+  link = "{window.location.origin}{window.location.pathname}?fern={recipe.write(specimen.fern)}"
+  if await Clipboard.write(link) {
+    toasts.show("The link is copied.", kind: :success)
+  } else {
+    toasts.show("This browser wouldn’t copy the link. It is {link}", kind: :warning, duration: 0s)
+  }
 }

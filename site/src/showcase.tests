@@ -1,0 +1,38 @@
+import test_tabs { becomes_true, css, open_tab }
+
+with test_tabs
+
+test "a link shows a friend the same specimen, which they can plant" {
+  tab = open_tab("/")
+  tab.click("REEL")
+  tab.click("Press this fern")
+  tab.click("Copy link")
+  (_, query) = (tab.copied() else "").cut('?')
+  expect query == "fern=FERN-4-EEL-REEL"
+
+  friend = open_tab("/?{query else ""}", browser: "friend")
+  expect friend.texts(css("dialog li"))
+    == ["FERN, with EEL and REEL", "43 leaves after 4 unfurlings", "Grown for pleasure"]
+  expect friend.stored(:local, "notebook") is none
+  friend.click("Plant it in my greenhouse")
+  friend.reload()
+  friend.click("Greenhouse")
+  expect friend.texts(css(".chosen li:not(.vacant)")) == ["E → EEL", "R → REEL"]
+}
+
+test "a damaged link is explained, and the game goes on" {
+  tab = open_tab("/?fern=FERN-4-EEL-ELM")
+  expect tab.is_visible("That link doesn’t describe a fern that can be grown.")
+  expect tab.count(css("dialog")) == 0 and tab.is_visible("Order 1 of 100")
+}
+
+test "a specimen is saved as a picture" {
+  tab = open_tab("/?fern=OAK-3-OTTER")
+  tab.click("Save picture")
+  expect becomes_true(10s, () => tab.downloads().size == 1)
+  picture = tab.downloads()[0]
+  expect picture.name == "oak-3-otter.png"
+
+  // A PNG gives its width and height at these offsets.
+  expect picture.body.be32(16) == 2400 and picture.body.be32(20) == 3040
+}
