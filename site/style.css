@@ -23,6 +23,7 @@ body { background: #17271f; }
   min-height: 100dvh;
   padding: 0 1.25rem 1.25rem;
   --secondary: #e9e0c5;
+  --accent: #e9e0c5;
   --popover: var(--slip);
   background: radial-gradient(ellipse at 50% 30%, #2b4535, #17271f 85%);
   font-variant-numeric: lining-nums;
@@ -49,15 +50,6 @@ body { background: #17271f; }
 .masthead [role="tab"]:focus-visible { outline-color: var(--gold); }
 [role="tabpanel"] { margin: 0; padding: 0; }
 
-.bench {
-  display: grid;
-  grid-template: "brief sheet words" minmax(0, 1fr) / 19rem minmax(0, 1fr) 20rem;
-  gap: 1rem;
-  max-width: 100rem;
-  height: max(100dvh - 5.25rem, 30rem);
-  margin: 0 auto;
-}
-
 .letters { font-weight: 700; letter-spacing: 0.08em; }
 
 .panel {
@@ -72,8 +64,6 @@ body { background: #17271f; }
 }
 
 .panel > * { flex: none; }
-.brief { grid-area: brief; }
-.words { grid-area: words; }
 .panel p { margin: 0; }
 .panel h2 { margin: 0 0 0.4rem; font-size: 1.05rem; font-weight: 600; letter-spacing: 0; }
 .panel h2 small { color: var(--faded); font-size: 0.9rem; font-style: italic; font-weight: 400; }
@@ -82,13 +72,10 @@ body { background: #17271f; }
 .tally { --row-background: var(--paper); border: 0; border-radius: 0; background: none; }
 .tally :is(th, td) { height: auto; padding: 0.2rem 0.3rem; border-color: var(--rule); background: none; font-size: 0.9rem; }
 
-.panel .how {
-  margin-top: auto;
-  padding-top: 0.7rem;
-  border-top: 1px solid var(--rule);
-  color: var(--faded);
-  font-size: 0.88rem;
-  line-height: 1.35;
-}
-
 .press { min-height: 2.6rem; font-size: 1.05rem; }
+
+@media (max-width: 44rem) {
+  .desk { padding: 0 0.6rem 0.6rem; }
+  .masthead { justify-content: center; padding: 0.6rem 0; }
+  .masthead h1 { width: 100%; font-size: 1.5rem; text-align: center; }
+}

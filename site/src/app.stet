@@ -67,7 +67,6 @@ view Gift(text: Str) {
     <Showcase specimen={Specimen { fern }} on.close={close()}>
       <button
         class="primary"
-        autofocus
         on.click={
           saved.plant_in_greenhouse(fern)
           @room = :greenhouse

@@ -1,5 +1,5 @@
 header { display: flex; align-items: center; justify-content: space-between; margin: -0.3rem -0.4rem; }
-header > h2:not(:first-child) { margin: 0; font-size: 1.2rem; }
+header > h2:not(:first-child) { margin: 0; outline: none; font-size: 1.2rem; }
 
 blockquote {
   margin: 0;
@@ -46,4 +46,29 @@ cite { display: block; margin-top: 0.3rem; color: var(--faded); font-size: 0.9re
   text-transform: uppercase;
   vertical-align: 0.15em;
   rotate: -6deg;
+}
+
+.reminder { display: none; }
+.reminder i { display: block; color: var(--rust); }
+.reminder > :last-child { flex: none; }
+
+@media (max-width: 66rem) {
+  .press { display: none; }
+  .reminder {
+    position: sticky;
+    bottom: 0;
+    z-index: 2;
+    display: flex;
+    align-items: center;
+    justify-content: space-between;
+    gap: 1rem;
+    min-height: 3.3rem;
+    margin-top: 0.6rem;
+    padding: 0.3rem 0.9rem;
+    border-radius: var(--radius) var(--radius) 0 0;
+    background: var(--slip);
+    box-shadow: var(--lifted);
+    font-size: 0.92rem;
+    line-height: 1.2;
+  }
 }

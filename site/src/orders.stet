@@ -20,32 +20,31 @@ pub view Orders() {
   live draft = saved.book.draft(@number, @sent)
   var pressed: Specimen? = none
 
+  fn press() { @pressed = saved.fill(@number, @sent, @draft) }
+
+  action move_on(next: OrderNumber) {
+    restart if running
+
+    @pressed = none
+    saved.open_order(next)
+    await next_draw()
+    Window.focus("order-title")
+  }
+
   <Bench fern={@draft} on.change={saved.keep_draft(@number, value)}>
     <Pager number={@number}/>
     <Request number={@number} sent={@sent}/>
     <Wishes sent={@sent} draft={@draft}/>
-    <button
-      class="primary press"
-      disabled={not @sent.is_filled_by(@draft)}
-      on.click={@pressed = saved.fill(@number, @sent, @draft)}
-    >
+    <button class="primary press" disabled={not @sent.is_filled_by(@draft)} on.click={press()}>
       "Press this fern"
     </button>
     <Hints sent={@sent} draft={@draft} key={@number}/>
   </Bench>
+  <Reminder sent={@sent} draft={@draft} on.press={press()}/>
   if @pressed is some(shown) {
     <Showcase specimen={shown} on.close={@pressed = none}>
       if saved.book.next_unfilled(@number) is some(next) {
-        <button
-          class="primary"
-          autofocus
-          on.click={
-            @pressed = none
-            saved.open_order(next)
-          }
-        >
-          "On to order {next}"
-        </button>
+        <button class="primary" on.click={move_on(next)}>"On to order {next}"</button>
       } else {
         <p>"That’s every order filled. No collector could ask for more."</p>
       }
@@ -65,7 +64,7 @@ view Pager(number: OrderNumber) {
     >
       <Icon name={icons.chevron_left}/>
     </button>
-    <h2>
+    <h2 id="order-title" tabindex="-1">
       "Order {number} " <small>"of {postbag.last_number}"</small>
       if saved.book.has_filled(number) { " " <span class="stamp">"Filled"</span> }
     </h2>
@@ -109,6 +108,24 @@ view Wishes(sent: Order, draft: Fern) {
       </li>
     }
   </ul>
+}
+
+// On a small screen the order scrolls out of sight, so the first wish that's missed stays in view.
+view Reminder(sent: Order, draft: Fern, on.press) {
+  live census = Census.of(draft)
+  live missed = sent.wishes.filter(it => not it.is_met_by(@census))
+
+  <div class="reminder">
+    if @missed.first() is some(asked) {
+      <span>
+        <b>{wording.request(asked)}</b> " " <i>"Yours has {wording.standing(asked, @census)}"</i>
+      </span>
+      <span>"{sent.wishes.size - @missed.size} of {sent.wishes.size} met"</span>
+    } else {
+      <b>"Every wish is met."</b>
+      <button class="primary" on.click={on.press()}>"Press it"</button>
+    }
+  </div>
 }
 
 // Each hint gives away a word of the fern that the order was derived from.

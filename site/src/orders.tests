@@ -81,3 +81,17 @@ test "following the hints fills a hard order" {
   tab.click("Press this fern")
   expect tab.is_visible("On to order 1")
 }
+
+test "on a phone, the page fits and the wish that's missed stays in view" {
+  tab = open_tab("/")
+  tab.resize(360, 740)
+  expect not tab.overflows_horizontally(css("html"))
+  expect tab.texts(css(".reminder b")) == ["At least 90% L leaves"] and tab.is_visible("0 of 2 met")
+  tab.click("RILL")
+  expect tab.texts(css(".reminder i")) == ["Yours has 79.3%"] and tab.is_visible("1 of 2 met")
+  tab.click("REEL")
+  tab.click("Press it")
+  expect not tab.overflows_horizontally(css("dialog"))
+  tab.click("On to order 2")
+  expect tab.is_focused(css("#order-title")) and tab.bounding_box(css("#order-title")).y >= 0.0
+}

@@ -13,7 +13,7 @@
 }
 .showcase::backdrop { background: rgb(10 20 14 / 0.8); }
 
-canvas { flex: none; margin: 0; height: var(--plate-height); max-width: none; aspect-ratio: 60 / 76; animation: dry 1.6s ease-out; }
+canvas { flex: none; outline: none; margin: 0; height: var(--plate-height); max-width: none; aspect-ratio: 60 / 76; animation: dry 1.6s ease-out; }
 @keyframes dry { from { filter: saturate(2.2) hue-rotate(18deg) blur(1.5px); } }
 @media (prefers-reduced-motion: reduce) { canvas { animation: none; } }
 

@@ -16,6 +16,8 @@ pub view Showcase(specimen: Specimen, children: view(), on.close) {
   <dialog.Dialog class="showcase" aria-label="Pressed specimen" on.close={on.close()}>
     <canvas
       role="img"
+      tabindex="-1"
+      autofocus
       aria-label="{specimen.name()}, pressed"
       on.mount={plate.draw(element, specimen, screen_density)}
     ></canvas>

@@ -83,7 +83,9 @@ fn Sketcher.crown(edit self, fern: Fern, age: F64, planting: Planting) {
     (stalk, girth, size) = if fern.has_word_for(letter) {
       (0.2, 1.0, 1.0 - 0.22 * lean.abs())
     } else {
-      (if i % 2 == 0 { 0.11 } else { 0.17 }, 0.5, 0.34)
+      // Leaves that stand side by side are set at different heights.
+      is_raised = i % 2 == 1 and not fern.has_word_for(fern.seed.letters[i - 1])
+      (if is_raised { 0.18 } else { 0.11 }, 0.5, 0.34)
     }
 
     root = Pose { at: planting.root, angle: lean * 0.8 }
