@@ -16,6 +16,7 @@ const root_color = "#7b6142"
 
 // These are the lengths, in pixels, from which things are drawn in full and get their letters.
 const shaped_leaf = 11.0
+const coiled_bud = 3.0
 const lettered_leaf = 36.0
 const lettered_bud = 22.0
 const lettered_frond = 90.0
@@ -49,8 +50,8 @@ pub fn fern(pen: CanvasRenderingContext2D, drawn: Sketch, planting: Planting) {
   for mark in drawn.marks {
     match mark.kind {
       :leaf if mark.length >= shaped_leaf => leaf(pen, mark)
-      :leaf | :tuft => speck(pen, mark)
-      :bud => bud(pen, mark)
+      :bud if mark.length >= coiled_bud => bud(pen, mark)
+      :leaf | :bud | :tuft => speck(pen, mark)
       :foot => {}
     }
   }
