@@ -1,17 +1,19 @@
 // Counts a fern's leaves without growing it, since it may have billions of them.
 import ./census_lemmas { are_counts_of }
-import ./fern { Fern }
-import ./spelling { spelled_out }
-import ./words { Letter, Word }
+import ./fern { Fern, most_words }
+import ./spelling { most_tips, spelled_out }
+import ./words { Letter, Word, longest_word }
+
+type Count = Int where 0 <= it <= most_tips
 
 // A letter that has no word is a leaf. One that has a word is a bud, which would open at the next
 // unfurling.
-pub type Census { leaves_by_letter: List<Int>, pub readonly buds: Int }
+pub type Census { leaves_by_letter: List<Count>, total: Count, pub readonly buds: Count }
   claim @leaves_by_letter.size == 26
 
-pub fn Census.leaves(self, letter: Letter) -> Int { @leaves_by_letter[Int(letter)] }
+pub fn Census.leaves(self, letter: Letter) -> Count { @leaves_by_letter[Int(letter)] }
 
-pub fn Census.all_leaves(self) -> Int { @leaves_by_letter.sum() }
+pub fn Census.all_leaves(self) -> Count { @total }
 
 pub fn Census.of(fern: Fern) -> Census {
   spec tips = spelled_out(fern, fern.unfurlings)
@@ -22,17 +24,39 @@ pub fn Census.of(fern: Fern) -> Census {
 
   claim result.all_leaves() == tips.count(it => not fern.has_word_for(it))
   claim result.buds == tips.count(it => fern.has_word_for(it))
+  claim never panics
 
+  proof spelling.has_few_enough_tips(fern, fern.unfurlings)
   counts = count_tips(fern)
   leaves_by_letter = keep_kind(fern, counts, are_buds: false)
   buds_by_letter = keep_kind(fern, counts, are_buds: true)
   proof census_lemmas.letters_add_up(fern, tips, false, leaves_by_letter)
   proof census_lemmas.letters_add_up(fern, tips, true, buds_by_letter)
-  Census { leaves_by_letter, buds: buds_by_letter.sum() }
+  prove tips.size <= most_tips
+  prove leaves_by_letter.sum() <= tips.size and buds_by_letter.sum() <= tips.size
+  Census { leaves_by_letter, total: add_up(leaves_by_letter), buds: add_up(buds_by_letter) }
+}
+
+fn add_up(counts: [Count]) -> Int {
+  proved require counts.size == 26
+  claim result == counts.sum() and result >= 0
+  claim never panics
+
+  var total = 0
+  for done, count in counts {
+    invariant total == counts[..done].sum() and 0 <= total <= done * most_tips
+
+    total += count
+  }
+
+  total
 }
 
 // The counts of just the buds or just the leaves, with 0 for every other letter.
-fn keep_kind(fern: Fern, counts: [Int], are_buds: Bool) -> List<Int> {
+fn keep_kind(fern: Fern, counts: [Int], are_buds: Bool) -> List<Count> {
+  proved require counts.size == 26 and counts.all(count => 0 <= count <= most_tips)
+  claim never panics
+
   Letter.all.map(letter => if fern.has_word_for(letter) == are_buds {
     counts[Int(letter)]
   } else {
@@ -42,22 +66,37 @@ fn keep_kind(fern: Fern, counts: [Int], are_buds: Bool) -> List<Int> {
 
 fn count_tips(fern: Fern) -> List<Int> {
   claim are_counts_of(result, spelled_out(fern, fern.unfurlings))
+  claim result.all(count => 0 <= count <= most_tips)
+  claim never panics
 
   var counts = Letter.all.map(letter => fern.seed.letters.count(it => it == letter))
   for done in 0..fern.unfurlings {
     invariant are_counts_of(counts, spelled_out(fern, done))
 
+    proof census_lemmas.counts_are_small(fern, done, counts)
     proof census_lemmas.counts_follow_unfurling(fern, spelled_out(fern, done), counts)
     counts = Letter.all.map(letter => counts[Int(letter)] + gain(fern.words, counts, letter))
   }
 
+  proof census_lemmas.counts_are_small(fern, fern.unfurlings, counts)
   counts
 }
 
 // A word begins with its own letter, so an unfurling keeps every tip and adds the rest of its word.
 fn gain(chosen: [Word], counts: [Int], letter: Letter) -> Int {
   require counts.size == 26
+  proved require chosen.size <= most_words and counts.all(count => 0 <= count <= most_tips)
   claim result == census_lemmas.gained_by_counts(chosen, counts, letter)
+  claim 0 <= result <= most_words * longest_word * most_tips
+  claim never panics
 
-  chosen.sum(word => counts[Int(word.initial())] * word.letters[1..].count(it => it == letter))
+  var total = 0
+  for done, word in chosen {
+    invariant total == census_lemmas.gained_by_counts(chosen[..done], counts, letter)
+    invariant 0 <= total <= done * longest_word * most_tips
+
+    total += counts[Int(word.initial())] * word.letters[1..].count(it => it == letter)
+  }
+
+  total
 }

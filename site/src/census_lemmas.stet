@@ -1,6 +1,6 @@
 // Why counting a letter at a time gives the same answer as spelling the whole fern out.
-import ./fern { Fern, are_for_different_letters }
-import ./spelling { sprout, unfurled }
+import ./fern { Fern, Unfurlings, are_for_different_letters }
+import ./spelling { most_tips, spelled_out, sprout, unfurled }
 import ./words { Letter, Word }
 
 // Whether `counts` has the number of As in `tips`, then the number of Bs, and so on.
@@ -36,6 +36,14 @@ pub proof fn counts_follow_unfurling(fern: Fern, tips: [Letter], counts: [Int]) 
     unfurling_adds_gains(fern, tips, letter)
     counts_give_gains(fern.words, tips, counts, letter)
   }
+}
+
+pub proof fn counts_are_small(fern: Fern, unfurlings: Unfurlings, counts: [Int]) {
+  require are_counts_of(counts, spelled_out(fern, unfurlings))
+  claim counts.all(count => 0 <= count <= most_tips)
+
+  spelling.has_few_enough_tips(fern, unfurlings)
+  prove every i, letter in Letter.all { Int(letter) == i and 0 <= counts[Int(letter)] <= most_tips }
 }
 
 proof fn counts_give_gains(chosen: [Word], tips: [Letter], counts: [Int], letter: Letter) {

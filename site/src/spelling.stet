@@ -1,6 +1,9 @@
 // What it means for a fern to unfurl, letter by letter. The counts are proved against this.
-import ./fern { Fern }
-import ./words { Letter }
+import ./fern { Fern, most_unfurlings }
+import ./words { Letter, longest_word }
+
+// The longest seed, with every letter growing into the longest word at every unfurling.
+pub const most_tips = longest_word.pow(most_unfurlings + 1)
 
 pub spec fn sprout(fern: Fern, letter: Letter) -> [Letter] {
   if fern.word_for(letter) is some(word) { word.letters } else { [letter] }
@@ -17,6 +20,22 @@ pub spec fn spelled_out(fern: Fern, unfurlings: Int) -> [Letter] {
   } else {
     unfurled(fern, spelled_out(fern, unfurlings - 1))
   }
+}
+
+pub proof fn has_few_enough_tips(fern: Fern, unfurlings: Int) {
+  require 0 <= unfurlings <= most_unfurlings
+  claim spelled_out(fern, unfurlings).size <= longest_word.pow(unfurlings + 1) <= most_tips
+
+  if unfurlings > 0 {
+    has_few_enough_tips(fern, unfurlings - 1)
+    grows_by_a_word_at_most(fern, spelled_out(fern, unfurlings - 1))
+  }
+}
+
+proof fn grows_by_a_word_at_most(fern: Fern, tips: [Letter]) {
+  claim unfurled(fern, tips).size <= longest_word * tips.size
+
+  if tips.size > 0 { grows_by_a_word_at_most(fern, tips[1..]) }
 }
 
 // The first letters of a fern, spelled out. No letter ever vanishes, so those that are further

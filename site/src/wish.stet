@@ -2,9 +2,11 @@
 import ./census { Census }
 import ./words { Letter }
 
+pub type Percent = Int where 0 <= it <= 100
+
 pub type Wish =
-  | share_at_least(letter: Letter, percent: Int)
-  | share_between(letter: Letter, low: Int, high: Int)
+  | share_at_least(letter: Letter, percent: Percent)
+  | share_between(letter: Letter, low: Percent, high: Percent)
   | none_of(letter: Letter)
   | exactly(letter: Letter, count: Int)
   | twice_as_many(letter: Letter, other: Letter)
@@ -13,6 +15,8 @@ pub type Wish =
 // Shares are compared in whole numbers, so nothing is rounded. A fern that has no leaves has no
 // share of any letter.
 pub fn Wish.is_met_by(self, census: Census) -> Bool {
+  claim never panics
+
   total = census.all_leaves()
   match self {
     :share_at_least(letter, percent) => total > 0 and census.leaves(letter) * 100 >= percent * total
@@ -40,7 +44,7 @@ pub fn read_from(census: Census) -> List<Wish> {
   claim every wish in result { wish.is_met_by(census) }
 
   total = census.all_leaves()
-  if total <= 0 { return [] }
+  if total == 0 { return [] }
   Letter.all.flat_map(letter => about_letter(census, letter))
     + [Wish.leaves_at_least(round_down(total))]
 }
@@ -50,9 +54,7 @@ fn about_letter(census: Census, letter: Letter) -> List<Wish> {
   claim every wish in result { wish.is_met_by(census) }
 
   count = census.leaves(letter)
-  if count <= 0 {
-    return if count == 0 { [:none_of(letter)] } else { [] }
-  }
+  if count == 0 { return [:none_of(letter)] }
 
   var wishes = List<Wish>()
   percent = count * 20 / census.all_leaves() * 5
