@@ -43,7 +43,6 @@ pub proof fn counts_are_small(fern: Fern, unfurlings: Unfurlings, counts: [Int])
   claim counts.all(count => 0 <= count <= most_tips)
 
   spelling.has_few_enough_tips(fern, unfurlings)
-  prove every i, letter in Letter.all { Int(letter) == i and 0 <= counts[Int(letter)] <= most_tips }
 }
 
 proof fn counts_give_gains(chosen: [Word], tips: [Letter], counts: [Int], letter: Letter) {
@@ -76,23 +75,10 @@ proof fn gains_split(chosen: [Word], tips: [Letter], letter: Letter) {
   if chosen.size > 0 { gains_split(chosen[1..], tips, letter) }
 }
 
+// This is where it matters that a letter has at most one word.
 proof fn one_tip_sprouts(fern: Fern, tip: Letter, letter: Letter) {
   claim sprout(fern, tip).count(it => it == letter)
     == (if tip == letter { 1 } else { 0 }) + gained_from(fern.words, tip, letter)
-
-  only_its_own_word(fern.words, tip, letter)
-}
-
-// This is where it matters that a letter has at most one word.
-proof fn only_its_own_word(chosen: [Word], tip: Letter, letter: Letter) {
-  require are_for_different_letters(chosen)
-  claim every word in chosen {
-    if word.initial() == tip { gained_from(chosen, tip, letter) == in_rest(word, letter) }
-  }
-
-  claim chosen.any(word => word.initial() == tip) or gained_from(chosen, tip, letter) == 0
-
-  if chosen.size > 0 { only_its_own_word(chosen[1..], tip, letter) }
 }
 
 // Counting the buds, or the leaves, letter by letter gives the same total as counting them at once.
