@@ -1,4 +1,4 @@
-import test_tabs { css, open_tab, wait }
+import test_tabs { css, open_blank_tab, open_tab }
 
 with test_tabs
 
@@ -10,4 +10,38 @@ test "the page opens on FERN, which can be seen at each unfurling" {
   expect tab.texts(css(".spelled")) == ["FEELREEDN"]
   tab.click("Unfurl again")
   expect tab.texts(css(".caption")) == ["After 4 unfurlings: 43 leaves and 47 buds"]
+}
+
+test "two tabs share one notebook, and neither loses the other's work" {
+  (first, second) = (open_tab("/"), open_tab("/"))
+  second.click("Greenhouse")
+  first.click("REEL")
+  second.click("Press this fern")
+  first.click("Press this fern")
+  second.click("Close")
+  second.click("Herbarium")
+  expect second.texts(css(".summary")) == ["2 specimens, and 1 of 100 orders filled"]
+}
+
+test "a notebook that can't be read is started afresh" {
+  tab = open_blank_tab()
+  tab.store(:local, "notebook", `{"open_order": 900}`)
+  tab.visit("/")
+  expect tab.is_visible("Order 1 of 100")
+}
+
+test "the game can still be played when nothing can be saved" {
+  tab = open_tab("/")
+  tab.set_storage_full(true)
+  tab.click("REEL")
+  tab.click("Press this fern")
+  expect tab.is_visible("On to order 2")
+}
+
+test "clicking at random breaks nothing" {
+  set_time_limit(120s)
+  tab = open_blank_tab()
+  tab.set_reduced_motion(true)
+  tab.visit("/")
+  tab.run_random_steps(40)
 }

@@ -25,3 +25,13 @@ test "every order in the postbag can be filled, but not by any one word" {
     expect not words.all.any(word => sent.is_filled_by(sent.source.with_words([word])))
   }
 }
+
+// Saved drafts and specimens refer to orders by number. So a change to the word list or to how
+// orders are derived would put them under orders that they weren't grown for.
+test "the orders are the same as they have always been" {
+  expect order_numbered(2).source.seed.spelling() == "CROCUS"
+  expect order_numbered(2).wishes == [Wish.share_at_least(:a, 30), :none_of(:c), :exactly(:l, 15)]
+  expect order_numbered(13).wishes == [
+    Wish.share_at_least(:r, 30), :none_of(:s), :leaves_at_least(300), :share_between(:l, 15, 20),
+  ]
+}
