@@ -19,8 +19,8 @@ pub view Bench(fern: Fern, children: view(), on.change: Fern) {
     <div class="panel brief">
       children()
       <p class="how">
-        "At each unfurling, every letter that has a word sprouts it as a smaller frond. "
-        "Letters with no word end as leaves. The rest stay curled as buds, and aren’t counted."
+        "Pick a letter and give it a word, which it sprouts as a smaller frond at each unfurling. "
+        "Letters with no word end as leaves. The rest stay curled as buds, which don’t count as leaves."
       </p>
     </div>
     <Sheet fern={fern} on.pick={@letter = value}/>

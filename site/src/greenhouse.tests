@@ -1,4 +1,4 @@
-import test_tabs { BrowserTab, css, open_blank_tab }
+import test_tabs { BrowserTab, css, open_blank_tab, role }
 
 with test_tabs
 
@@ -29,6 +29,9 @@ test "a seed is picked from the list, and anything else that's typed is dropped"
   tab.press("enter")
   tab.press("tab")
   expect tab.value("Seed") == "TREE" and tab.texts(css(".spelled")) == ["TREELEEL"]
+  tab.type("Seed", "m")
+  tab.click(role(:option, "MOSS"))
+  expect tab.value("Seed") == "MOSS" and tab.texts(css(".spelled")) == ["MOSS"]
 }
 
 test "a surprise and a clearing can both be taken back" {
