@@ -6,7 +6,7 @@ pub data Collector { name: Text, note: Text }
 const everyone = [
   Collector {
     name: "Lady Lavinia Loam",
-    note: "I dote on an L, and can’t abide a D. Your fern is so very nearly right.",
+    note: "The conservatory is full, so I have made a start on the ballroom.",
   },
   Collector {
     name: "Rev. Septimus Sedge",
@@ -42,4 +42,10 @@ const everyone = [
   },
 ]
 
-pub fn behind(number: OrderNumber) -> Collector { everyone[(number - 1) % everyone.size] }
+// Only the first order's note says what's wanted, since the others are used again and again.
+const first_note = "I dote on an L, and can’t abide a D. Your fern is so very nearly right."
+
+pub fn behind(number: OrderNumber) -> Collector {
+  collector = everyone[(number - 1) % everyone.size]
+  if number == 1 { Collector { ..collector, note: first_note } } else { collector }
+}
