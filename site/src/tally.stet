@@ -8,16 +8,18 @@ import ./lettering { Letters }
 import ./wording
 import ./words { Letter }
 
-data Row { letter: Letter, leaves: Int }
+data Row { letter: Letter, leaves: Int, out_of: Int }
 Row is fields.Fields
+
+fn rows_of(census: Census) -> List<Row> {
+  Letter.all
+    .filter(letter => census.leaves(letter) > 0)
+    .map(letter => Row { letter, leaves: census.leaves(letter), out_of: census.all_leaves() })
+}
 
 // How many leaves a fern has of each letter.
 pub view Tally(fern: Fern) {
-  live census = Census.of(fern)
-  live total = @census.all_leaves()
-  live rows = Letter.all
-    .map(letter => Row { letter, leaves: @census.leaves(letter) })
-    .filter(row => row.leaves > 0)
+  live rows = rows_of(Census.of(fern))
   live columns = [
     data_table.column("letter", "Leaf"),
     data_table.column("share", "Share", sortable: false, has_data: false),
@@ -37,19 +39,19 @@ pub view Tally(fern: Fern) {
       match field {
         "letter" => <Letters letters={[row.letter]}/>
         "leaves" => "{row.leaves.with_commas()}"
-        else => <Share row={row} total={@total}/>
+        else => <Share row={row}/>
       }
     }
   </data_table.Table>
 }
 
-view Share(row: Row, total: Int) {
+view Share(row: Row) {
   <span class="share">
     <span
       class="bar"
-      style.width="{F64(row.leaves) * 50.0 / F64(max(total, 1))}%"
+      style.width="{F64(row.leaves) * 50.0 / F64(row.out_of)}%"
       style.background-color={foliage.of(row.letter).color}
     ></span>
-    {wording.share(row.leaves, max(total, row.leaves))}
+    {wording.share(row.leaves, row.out_of)}
   </span>
 }
