@@ -1,4 +1,6 @@
 import ./helpers { fern_of }
+import ./recipe
+import ./wording
 
 test "the first order asks for many L leaves and no D leaves, and starts one word away" {
   first = order_numbered(1)
@@ -34,4 +36,20 @@ test "the orders are the same as they have always been" {
   expect order_numbered(13).wishes == [
     Wish.share_at_least(:r, 30), :none_of(:s), :leaves_at_least(300), :share_between(:l, 15, 20),
   ]
+}
+
+// Each line has an order's number, its allowance, the fern that its hints give away, and its
+// wishes.
+const pinned: Str = embed "golden/orders.txt"
+
+// If this fails, mend the code. The file is what players have been sent, so don't write it afresh.
+test "all hundred orders have the terms, hints and wishes that they were first sent with" {
+  set_time_limit(120s)
+  expect pinned.lines().size == last_number
+  for number in 1..=last_number {
+    sent = order_numbered(number)
+    wishes = sent.wishes.map(asked => wording.request(asked)).join("; ")
+    expect "{number} | {sent.source.allowance} words | {recipe.write(sent.source)} | {wishes}"
+      == pinned.lines()[number - 1]
+  }
 }
