@@ -23,7 +23,24 @@ pub spec fn are_for_different_letters(words: [Word]) -> Bool {
   }
 }
 
+// Whether two ferns differ only in their words.
+pub spec fn have_same_terms(fern: Fern, other: Fern) -> Bool {
+  fern.seed == other.seed
+    and fern.unfurlings == other.unfurlings
+    and fern.allowance == other.allowance
+}
+
+// Whether every letter but this one has the same word in both ferns, or has none in both.
+pub spec fn agree_except_on(letter: Letter, fern: Fern, other: Fern) -> Bool {
+  every rest: Letter {
+    rest == letter or fern.word_for(rest) == other.word_for(rest)
+  }
+}
+
 pub fn Fern.new(seed: Word, unfurlings: Unfurlings, allowance: Allowance) -> Fern {
+  claim result.seed == seed and result.unfurlings == unfurlings and result.allowance == allowance
+  claim result.words.is_empty()
+
   Fern { seed, unfurlings, allowance, words: [] }
 }
 
@@ -37,11 +54,15 @@ pub fn Fern.word_for(self, letter: Letter) -> Word? {
 }
 
 pub fn Fern.has_word_for(self, letter: Letter) -> Bool {
+  claim result == (@word_for(letter) is not none)
+
   @words.any(word => word.initial() == letter)
 }
 
 // Swapping a letter's word for another doesn't use up any more of the allowance.
 pub fn Fern.has_room_for(self, letter: Letter) -> Bool {
+  claim result == (@words.count(word => word.letters[0] != letter) < @allowance)
+
   @words.size < @allowance or @has_word_for(letter)
 }
 
@@ -52,7 +73,8 @@ pub fn Fern.assign(edit self, word: Word) -> ignorable Bool {
   claim if result { @words.has(word) } else { identical(self, old self) }
   claim every other in old @words { other.initial() == word.initial() or @words.has(other) }
   claim every other in @words { other == word or (old @words).has(other) }
-  claim @seed == old @seed and @unfurlings == old @unfurlings and @allowance == old @allowance
+  claim have_same_terms(self, old self)
+  claim if not old @has_word_for(word.initial()) and result { @words == old @words + [word] }
 
   if not @has_room_for(word.initial()) { return false }
   match @words.find_where(other => other.initial() == word.initial()) {
@@ -67,6 +89,8 @@ pub fn Fern.assign(edit self, word: Word) -> ignorable Bool {
 pub fn Fern.unassign(edit self, letter: Letter) {
   claim not @has_word_for(letter)
   claim every other in old @words { other.initial() == letter or @words.has(other) }
+  claim every other in @words { (old @words).has(other) }
+  claim have_same_terms(self, old self)
 
   place = @words.find_where(word => word.initial() == letter) else return
   _ = @words.remove(place)
@@ -74,14 +98,27 @@ pub fn Fern.unassign(edit self, letter: Letter) {
 
 // The same fern with this word, or without it if it's there already.
 pub fn Fern.toggled(take self, word: Word) -> Fern {
+  spec letter = word.letters[0]
+  claim have_same_terms(result, old self) and agree_except_on(letter, result, old self)
+  claim if old @words.has(word) {
+    result.word_for(letter) is none
+  } else if old @has_room_for(letter) {
+    result.word_for(letter) == word
+  } else {
+    result == old self
+  }
+
   if @words.has(word) { @unassign(word.initial()) } else { @assign(word) }
   self
 }
 
 // The same seed with just these words. Any that are beyond the allowance are left out.
 pub fn Fern.with_words(self, chosen: [Word]) -> Fern {
-  claim result.seed == @seed and result.unfurlings == @unfurlings
-  claim result.allowance == @allowance
+  claim have_same_terms(result, self)
+  claim every word in result.words { chosen.has(word) }
+  claim if are_for_different_letters(chosen) {
+    result.words == chosen[..min(chosen.size, @allowance)]
+  }
 
   var fern = Fern(@seed, @unfurlings, @allowance)
   for word in chosen { fern.assign(word) }
@@ -89,7 +126,12 @@ pub fn Fern.with_words(self, chosen: [Word]) -> Fern {
 }
 
 // The same fern at another age.
-pub fn Fern.after(self, unfurlings: Unfurlings) -> Fern { Fern { ..self, unfurlings } }
+pub fn Fern.after(self, unfurlings: Unfurlings) -> Fern {
+  claim result.unfurlings == unfurlings
+  claim result.seed == @seed and result.words == @words and result.allowance == @allowance
+
+  Fern { ..self, unfurlings }
+}
 
 // The letters that have sprouted by the last unfurling, in the order that they first appear.
 pub fn Fern.letters(self) -> List<Letter> {
@@ -105,4 +147,9 @@ pub fn Fern.letters(self) -> List<Letter> {
 }
 
 // The same words, growing from another seed.
-pub fn Fern.sown_from(self, seed: Word) -> Fern { Fern { ..self, seed } }
+pub fn Fern.sown_from(self, seed: Word) -> Fern {
+  claim result.seed == seed and result.words == @words
+  claim result.unfurlings == @unfurlings and result.allowance == @allowance
+
+  Fern { ..self, seed }
+}
