@@ -1,7 +1,7 @@
 // Counts a fern's leaves without growing it, since it may have billions of them.
 import ./census_lemmas { are_counts_of }
 import ./fern { Fern, most_words }
-import ./spelling { most_tips, spelled_out }
+import ./spelling { leaves_of, most_tips, spelled_out }
 import ./words { Letter, Word, longest_word }
 
 type Count = Int where 0 <= it <= most_tips
@@ -15,6 +15,12 @@ pub fn Census.leaves(self, letter: Letter) -> Count { @leaves_by_letter[Int(lett
 
 pub fn Census.all_leaves(self) -> Count { @total }
 
+// Whether these are the very leaves that were counted.
+pub spec fn Census.counts(self, leaves: [Letter]) -> Bool {
+  @all_leaves() == leaves.size
+    and every letter: Letter { @leaves(letter) == leaves.count(it => it == letter) }
+}
+
 pub fn Census.of(fern: Fern) -> Census {
   spec tips = spelled_out(fern, fern.unfurlings)
   claim every letter: Letter {
@@ -24,7 +30,9 @@ pub fn Census.of(fern: Fern) -> Census {
 
   claim result.all_leaves() == tips.count(it => not fern.has_word_for(it))
   claim result.buds == tips.count(it => fern.has_word_for(it))
+  claim result.counts(leaves_of(fern))
   claim never panics
+  claim terminates
 
   proof spelling.has_few_enough_tips(fern, fern.unfurlings)
   counts = count_tips(fern)

@@ -1,6 +1,7 @@
 // A collector's order, which carries the fern that it was derived from.
 import ./census { Census }
 import ./fern { Fern }
+import ./spelling { leaves_of }
 import ./wish { Wish }
 
 pub type Order { pub readonly source: Fern, pub readonly wishes: List<Wish> }
@@ -16,18 +17,37 @@ pub fn are_all_met(wishes: [Wish], census: Census) -> Bool {
   wishes.all(wish => wish.is_met_by(census))
 }
 
+// Whether a fern keeps to an order's terms, and has all that's wished for once it's spelled out.
+pub spec fn Order.asks_for(self, fern: Fern) -> Bool {
+  fern.seed == @source.seed
+    and fern.unfurlings == @source.unfurlings
+    and fern.words.size <= @source.allowance
+    and every asked in @wishes { asked.is_true_of(leaves_of(fern)) }
+}
+
 pub fn Order.is_filled_by(self, fern: Fern) -> Bool {
+  claim result == @asks_for(fern)
+
   // Neither another seed, more growth nor an extra word can fill an order.
   claim if result {
     fern.seed == @source.seed and fern.unfurlings == @source.unfurlings
   }
 
   claim if result { fern.words.size <= @source.allowance }
+  claim never panics
+  claim terminates
 
-  fern.seed == @source.seed
+  keeps_terms = fern.seed == @source.seed
     and fern.unfurlings == @source.unfurlings
     and fern.words.size <= @source.allowance
-    and are_all_met(@wishes, Census.of(fern))
+  if not keeps_terms { return false }
+
+  census = Census.of(fern)
+  prove every asked in @wishes { asked.is_met_by(census) == asked.is_true_of(leaves_of(fern)) } by {
+    wish.is_judged_truly(asked, census, leaves_of(fern))
+  }
+
+  are_all_met(@wishes, census)
 }
 
 // Nobody is ever sent an order that can't be filled with the words that it allows.

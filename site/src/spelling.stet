@@ -22,9 +22,14 @@ pub spec fn spelled_out(fern: Fern, unfurlings: Int) -> [Letter] {
   }
 }
 
+// The leaves of a fern that's fully grown, one by one. They're the tips that have no word.
+pub spec fn leaves_of(fern: Fern) -> [Letter] {
+  spelled_out(fern, fern.unfurlings).filter(tip => not fern.has_word_for(tip))
+}
+
 pub proof fn has_few_enough_tips(fern: Fern, unfurlings: Int) {
   require 0 <= unfurlings <= most_unfurlings
-  claim spelled_out(fern, unfurlings).size <= longest_word.pow(unfurlings + 1) <= most_tips
+  claim spelled_out(fern, unfurlings).size <= longest_word.power(unfurlings + 1) <= most_tips
 
   if unfurlings > 0 {
     has_few_enough_tips(fern, unfurlings - 1)

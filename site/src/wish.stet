@@ -12,6 +12,31 @@ pub type Wish =
   | twice_as_many(letter: Letter, other: Letter)
   | leaves_at_least(count: Int)
 
+// What each wish means, for a heap of leaves that are counted one by one. A share is within a whole
+// percentage's limit if it still is when it's rounded toward the wrong side.
+pub spec fn Wish.is_true_of(self, leaves: [Letter]) -> Bool {
+  match self {
+    :share_at_least(letter, percent) =>
+      not leaves.is_empty() and (100 * tally(leaves, letter)).floor_div(leaves.size) >= percent
+    :share_between(letter, low, high) => not leaves.is_empty()
+      and (100 * tally(leaves, letter)).floor_div(leaves.size) >= low
+      and (100 * tally(leaves, letter)).ceil_div(leaves.size) <= high
+    :none_of(letter) => not leaves.has(letter)
+    :exactly(letter, count) => tally(leaves, letter) == count
+    :twice_as_many(letter, other) =>
+      leaves.has(other) and tally(leaves, letter) / 2 >= tally(leaves, other)
+    :leaves_at_least(count) => leaves.size >= count
+  }
+}
+
+pub spec fn tally(leaves: [Letter], letter: Letter) -> Int { leaves.count(it => it == letter) }
+
+// A wish is judged from the counts just as it would be from the leaves themselves.
+pub proof fn is_judged_truly(asked: Wish, census: Census, leaves: [Letter]) {
+  require census.counts(leaves)
+  claim asked.is_met_by(census) == asked.is_true_of(leaves)
+}
+
 // Shares are compared in whole numbers, so nothing is rounded. A fern that has no leaves has no
 // share of any letter.
 pub fn Wish.is_met_by(self, census: Census) -> Bool {
