@@ -30,6 +30,11 @@ pub spec fn have_same_terms(fern: Fern, other: Fern) -> Bool {
     and fern.allowance == other.allowance
 }
 
+// Whether two ferns are the same plant, however many more words each has room for.
+pub spec fn Fern.is_like(self, other: Fern) -> Bool {
+  @seed == other.seed and @unfurlings == other.unfurlings and @words == other.words
+}
+
 // Whether every letter but this one has the same word in both ferns, or has none in both.
 pub spec fn agree_except_on(letter: Letter, fern: Fern, other: Fern) -> Bool {
   every rest: Letter {

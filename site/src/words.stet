@@ -29,12 +29,17 @@ pub type Letter =
   | y
   | z
 
-pub fn Letter.capital(self) -> Text { @name.upper_ascii() }
+pub fn Letter.capital(self) -> Text {
+  claim result == capitals([self])
+
+  @name.upper_ascii()
+}
 
 pub const longest_word = 6
 
 pub type Word { pub readonly letters: List<Letter> }
   claim 2 <= @letters.size <= longest_word
+  claim listed.has(@letters)
 
 const spellings = """
   ASH ARUM ACORN ALDER ACACIA AZALEA
@@ -65,25 +70,62 @@ const spellings = """
   ZEST ZINC ZAMIA ZEBRA ZEPHYR ZINNIA
   """
 
-pub const all: List<Word> = spellings.words().list().map(spelling => word_of(spelling))
+const listed: List<List<Letter>> = spellings.words().list().map(spelling => letters_of(spelling))
 
-fn word_of(spelling: Str) -> Word {
+pub const all: List<Word> = listed.map(letters => word_of(letters))
+
+// The build works this out, since a proof can't follow the list through all of its words.
+const has_every_word: Bool = all.map(word => word.letters) == listed
+
+fn letters_of(spelling: Str) -> List<Letter> {
   var letters = List<Letter>()
   for capital in spelling.chars {
     letters.push(Letter.from_name("{capital}".lower_ascii()) else panic("that isn't a letter"))
   }
 
+  letters
+}
+
+fn word_of(letters: List<Letter>) -> Word {
   if not (2 <= letters.size <= longest_word) { panic("a word is too short or too long") }
+  if not listed.has(letters) { panic("that word isn't in the list") }
   Word { letters }
 }
 
-pub fn spell(letters: [Letter]) -> Text { letters.map(letter => letter.capital()).join("") }
+pub proof fn is_in_the_list(word: Word) {
+  claim all.has(word)
+
+  prove has_every_word
+  prove all.map(it => it.letters) == listed
+  prove any other in all { other.letters == word.letters }
+}
+
+// Letters as the bytes of their capitals.
+pub spec fn capitals(letters: [Letter]) -> [u8] { letters.map(letter => u8(65 + Int(letter))) }
+
+pub fn spell(letters: [Letter]) -> Text {
+  claim result == capitals(letters)
+
+  letters.map(letter => letter.capital()).join("")
+}
 
 pub fn Word.initial(self) -> Letter { @letters[0] }
 
-pub fn Word.spelling(self) -> Text { spell(@letters) }
+pub fn Word.spelling(self) -> Text {
+  claim result == capitals(@letters)
 
-pub fn find(spelling: Str) -> Word? { all.first_where(word => word.spelling() == spelling) }
+  spell(@letters)
+}
+
+pub fn find(spelling: Str) -> Word? {
+  claim if result is some(word) { capitals(word.letters) == spelling }
+  claim every word: Word {
+    if capitals(word.letters) == spelling { result == word }
+  }
+
+  prove every word: Word { all.has(word) } by { is_in_the_list(word) }
+  all.first_where(word => word.spelling() == spelling)
+}
 
 // This is for a spelling that's written in the source. Use `find` for one from outside.
 pub fn named(spelling: Str) -> Word { find(spelling) else panic("that word isn't in the list") }
