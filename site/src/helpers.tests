@@ -1,3 +1,5 @@
+import test_tabs { BrowserTab, open_blank_tab }
+
 import ./fern { Allowance, Fern, Unfurlings }
 import ./words
 
@@ -17,6 +19,14 @@ pub fn fern_from(seed: u8, picks: [u8], unfurlings: Unfurlings) -> Fern {
   }
 
   fern
+}
+
+// Opens the page in a browser that has this text saved as its notebook.
+pub fn open_with_notebook(text: Str) -> BrowserTab {
+  tab = open_blank_tab()
+  tab.store(:local, "notebook", text)
+  tab.visit("/")
+  tab
 }
 
 pub const largest = "ACACIA ACACIA CACTUS ICICLE LAUREL SORREL UNFURL RIVER EIDER"

@@ -1,5 +1,7 @@
 import test_tabs { BrowserTab, css, open_tab }
 
+import ./helpers { open_with_notebook }
+
 with test_tabs
 
 fn names(tab: BrowserTab) -> List<Text> { tab.texts(css(".herbarium li")) }
@@ -30,5 +32,27 @@ test "changing a draft leaves its specimen as it was pressed" {
   tab.press("escape")
   tab.click("ROOT")
   tab.click("Herbarium")
+  expect names(tab) == ["Fernopteris eelifolia var. reelata"]
+}
+
+test "a saved fern that doesn't fill its order earns no stamp, and is kept as a plain specimen" {
+  tab = open_with_notebook(
+    `{"pressed": [{"recipe": "OAK-2", "order_number": 1, "day": "2027-01-08"}]}`
+  )
+  expect tab.is_visible("Order 1 of 100") and tab.count(css(".stamp")) == 0
+  tab.click("Herbarium")
+  expect tab.texts(css(".summary")) == ["1 specimen, and 0 of 100 orders filled"]
+
+  tab.click("Orders")
+  tab.click("REEL")
+  tab.click("Press this fern")
+  tab.click("Close")
+  expect tab.count(css(".stamp")) == 1
+  tab.click("Herbarium")
+  expect tab.texts(css(".summary")) == ["2 specimens, and 1 of 100 orders filled"]
+
+  tab.click("Oakopteris simplex")
+  expect tab.texts(css("dialog li"))[2].starts_with("Grown for pleasure")
+  tab.click("Discard")
   expect names(tab) == ["Fernopteris eelifolia var. reelata"]
 }

@@ -3,14 +3,36 @@ import json { Json }
 import time { Date }
 
 import ./fern { Fern, most_words }
-import ./order { Order }
-import ./postbag { OrderNumber }
+import ./postbag { OrderNumber, order_numbered }
 import ./recipe
 import ./specimen { Specimen }
+import ./spelling { leaves_of }
 import ./words
 
 pub data Entry { recipe: Text, order_number: OrderNumber?, day: Date }
 pub Entry is Json
+
+// An entry's order number isn't taken on trust. If its fern doesn't fill that order, it's a
+// specimen like those from the greenhouse.
+fn Entry.specimen(self) -> Specimen? {
+  claim result?.fern == recipe.read(@recipe)
+  claim if result is some(shown) {
+    shown.day == @day and every number: OrderNumber {
+      (shown.order_number == number)
+        == (@order_number == number and order_numbered(number).asks_for(shown.fern))
+    }
+  }
+
+  fern = try recipe.read(@recipe)
+  is_earned = @order_number is some(number) and order_numbered(number).is_filled_by(fern)
+  Specimen { fern, order_number: if is_earned { @order_number } else { none }, day: @day }
+}
+
+fn Entry.fills(self, number: OrderNumber) -> Bool {
+  claim result == (@specimen()?.order_number == number)
+
+  @order_number == number and @specimen()?.order_number == number
+}
 
 pub data Notebook {
   open_order: OrderNumber = 1,
@@ -22,12 +44,13 @@ pub data Notebook {
 pub Notebook is Json
 
 // The player's attempt at an order. Whatever was saved, it's grown on the order's own terms.
-pub fn Notebook.draft(self, number: OrderNumber, sent: Order) -> Fern {
-  claim result.seed == sent.source.seed and result.unfurlings == sent.source.unfurlings
-  claim result.words.size <= sent.source.allowance
+pub fn Notebook.draft(self, number: OrderNumber) -> Fern {
+  spec source = order_numbered(number).source
+  claim result.seed == source.seed and result.unfurlings == source.unfurlings
+  claim result.words.size <= source.allowance
 
   saved = recipe.read(@drafts.get(number) else "")
-  sent.source.with_words(saved?.words else postbag.starting_words(number))
+  order_numbered(number).source.with_words(saved?.words else postbag.starting_words(number))
 }
 
 pub fn Notebook.greenhouse_fern(self) -> Fern {
@@ -36,18 +59,35 @@ pub fn Notebook.greenhouse_fern(self) -> Fern {
 }
 
 pub fn Notebook.has_filled(self, number: OrderNumber) -> Bool {
-  @pressed.any(entry => entry.order_number == number)
+  claim result == any entry in @pressed { entry.specimen()?.order_number == number }
+
+  // Whatever was saved, an order is only stamped for a fern that has all that it asks for.
+  claim if result {
+    any entry in @pressed {
+      recipe.read(entry.recipe) is some(fern) and order_numbered(number).asks_for(fern)
+    }
+  }
+
+  @pressed.any(entry => entry.fills(number))
 }
 
 // Presses a fern for a collector, in place of any that was pressed for the same order before.
-pub fn Notebook.fill(edit self, number: OrderNumber, sent: Order, fern: Fern, day: Date) -> Bool {
-  claim result == sent.is_filled_by(fern)
+pub fn Notebook.fill(edit self, number: OrderNumber, fern: Fern, day: Date) -> Bool {
+  claim result == order_numbered(number).asks_for(fern)
   claim if result { @has_filled(number) } else { identical(self, old self) }
-  claim every entry in old @pressed { entry.order_number == number or @pressed.has(entry) }
+  claim every entry in old @pressed { entry.fills(number) or @pressed.has(entry) }
 
-  if not sent.is_filled_by(fern) { return false }
-  @pressed.retain(entry => entry.order_number != number)
-  @pressed.push(Entry { recipe: recipe.write(fern), order_number: number, day })
+  // The fern is judged as it will be read back.
+  entry = Entry { recipe: recipe.write(fern), order_number: number, day }
+  prove if recipe.read(entry.recipe) is some(grown) { leaves_of(grown) == leaves_of(fern) } by {
+    if recipe.read(entry.recipe) is some(grown) {
+      spelling.like_ferns_have_same_leaves(grown, fern)
+    }
+  }
+
+  if not entry.fills(number) { return false }
+  @pressed.retain(other => not other.fills(number))
+  @pressed.push(entry)
   true
 }
 
@@ -59,10 +99,12 @@ pub fn Notebook.keep(edit self, fern: Fern, day: Date) {
 
 pub fn Notebook.discard(edit self, fern: Fern) {
   // A filled order stays filled, even if the same fern was also pressed for pleasure.
-  claim every entry in old @pressed { entry.order_number is none or @pressed.has(entry) }
+  claim every entry in old @pressed {
+    entry.specimen()?.order_number is none or @pressed.has(entry)
+  }
 
   written = recipe.write(fern)
-  @pressed.retain(entry => entry.order_number is not none or entry.recipe != written)
+  @pressed.retain(entry => entry.recipe != written or entry.specimen()?.order_number is not none)
 }
 
 // The first order after this one that's still unfilled, going round to the start if need be.
@@ -77,9 +119,5 @@ pub fn Notebook.next_unfilled(self, after: OrderNumber) -> OrderNumber? {
 
 // The herbarium, newest first.
 pub fn Notebook.specimens(self) -> List<Specimen> {
-  @pressed.reversed().filter_map(entry => Specimen {
-    fern: try recipe.read(entry.recipe),
-    order_number: entry.order_number,
-    day: entry.day,
-  })
+  @pressed.reversed().filter_map(entry => entry.specimen())
 }

@@ -17,10 +17,10 @@ import ./words { Word }
 pub view Orders() {
   live number: OrderNumber = saved.book.open_order
   live sent = postbag.order_numbered(@number)
-  live draft = saved.book.draft(@number, @sent)
+  live draft = saved.book.draft(@number)
   var pressed: Specimen? = none
 
-  fn press() { @pressed = saved.fill(@number, @sent, @draft) }
+  fn press() { @pressed = saved.fill(@number, @draft) }
 
   action move_on(next: OrderNumber) {
     restart if running

@@ -1,4 +1,6 @@
-import test_tabs { BrowserTab, css, open_blank_tab, open_tab }
+import test_tabs { BrowserTab, css, open_tab }
+
+import ./helpers { open_with_notebook }
 
 with test_tabs
 
@@ -45,9 +47,7 @@ test "a hint names a word that's missing, and stays with its order" {
 }
 
 test "a saved draft can't change an order's terms" {
-  tab = open_blank_tab()
-  tab.store(:local, "notebook", `{"drafts": [[1, "OAK-9-EEL-REEL-NUT"]]}`)
-  tab.visit("/")
+  tab = open_with_notebook(`{"drafts": [[1, "OAK-9-EEL-REEL-NUT"]]}`)
   expect chosen(tab) == ["E → EEL", "R → REEL"]
   expect tab.texts(css(".caption")) == ["After 4 unfurlings: 43 leaves and 47 buds"]
 }
@@ -68,9 +68,7 @@ test "a fern can be pressed once it fills the order, and that leads on to the ne
 }
 
 test "following the hints fills a hard order" {
-  tab = open_blank_tab()
-  tab.store(:local, "notebook", `{"open_order": 100}`)
-  tab.visit("/")
+  tab = open_with_notebook(`{"open_order": 100}`)
   expect tab.is_disabled("Next order")
   for _ in 0..4 { tab.click("Ask for a hint") }
   for word in tab.texts(css(".hints .letters")) {

@@ -26,7 +26,27 @@ table difficulty(number: OrderNumber) -> Difficulty {
   else    => Difficulty { allowance: 4, unfurlings: 7 }
 }
 
+// The parts of an order. A constant can't hold an Order, whose claim couldn't be proved there.
+data Paper { source: Fern, wishes: List<Wish> }
+
+// The build works these out, since the page would take most of a second to derive them all, and it
+// needs them all to check a full herbarium.
+const papers: List<Paper> = List.filled_by(last_number, i => {
+  derived = derive(i + 1)
+  Paper { source: derived.source, wishes: derived.wishes }
+})
+
 pub fn order_numbered(number: OrderNumber) -> Order {
+  claim never panics
+
+  paper = papers[number - 1]
+  census = Census.of(paper.source)
+
+  // This drops nothing, but it shows the prover that the source still meets every wish.
+  Order(paper.source, paper.wishes.filter(it => it.is_met_by(census)))
+}
+
+fn derive(number: OrderNumber) -> Order {
   if number == 1 { return first_order() }
 
   level = difficulty(number)

@@ -4,7 +4,6 @@ import time { Date }
 
 import ./fern { Fern }
 import ./notebook { Notebook }
-import ./order { Order }
 import ./postbag { OrderNumber }
 import ./recipe
 import ./specimen { Specimen }
@@ -21,9 +20,9 @@ pub fn keep_draft(number: OrderNumber, fern: Fern) {
 pub fn plant_in_greenhouse(fern: Fern) { @slot.change(it => it.greenhouse = recipe.write(fern)) }
 
 // Returns none if the fern doesn't fill the order.
-pub fn fill(number: OrderNumber, sent: Order, fern: Fern) -> Specimen? {
+pub fn fill(number: OrderNumber, fern: Fern) -> Specimen? {
   day = today()
-  is_filled = @slot.change(it => it.fill(number, sent, fern, day))
+  is_filled = @slot.change(it => it.fill(number, fern, day))
   if is_filled { Specimen { fern, order_number: number, day } } else { none }
 }
 

@@ -27,6 +27,31 @@ pub spec fn leaves_of(fern: Fern) -> [Letter] {
   spelled_out(fern, fern.unfurlings).filter(tip => not fern.has_word_for(tip))
 }
 
+// How many more words a fern has room for makes no difference to how it grows.
+pub proof fn like_ferns_have_same_leaves(fern: Fern, other: Fern) {
+  require fern.is_like(other)
+  claim leaves_of(fern) == leaves_of(other)
+
+  like_ferns_are_spelled_alike(fern, other, fern.unfurlings)
+}
+
+proof fn like_ferns_are_spelled_alike(fern: Fern, other: Fern, unfurlings: Int) {
+  require fern.is_like(other)
+  claim spelled_out(fern, unfurlings) == spelled_out(other, unfurlings)
+
+  if unfurlings > 0 {
+    like_ferns_are_spelled_alike(fern, other, unfurlings - 1)
+    like_ferns_unfurl_alike(fern, other, spelled_out(fern, unfurlings - 1))
+  }
+}
+
+proof fn like_ferns_unfurl_alike(fern: Fern, other: Fern, tips: [Letter]) {
+  require fern.is_like(other)
+  claim unfurled(fern, tips) == unfurled(other, tips)
+
+  if tips.size > 0 { like_ferns_unfurl_alike(fern, other, tips[1..]) }
+}
+
 pub proof fn has_few_enough_tips(fern: Fern, unfurlings: Int) {
   require 0 <= unfurlings <= most_unfurlings
   claim spelled_out(fern, unfurlings).size <= longest_word.power(unfurlings + 1) <= most_tips
