@@ -34,6 +34,11 @@ fn Entry.fills(self, number: OrderNumber) -> Bool {
   @order_number == number and @specimen()?.order_number == number
 }
 
+// Whether an entry has this fern, and fills no order.
+spec fn Entry.is_spare(self, fern: Fern) -> Bool {
+  recipe.describes(@recipe, fern) and @specimen()?.order_number is none
+}
+
 pub data Notebook {
   open_order: OrderNumber = 1,
   drafts: Map<Int, Text> = Map(),
@@ -75,7 +80,14 @@ pub fn Notebook.has_filled(self, number: OrderNumber) -> Bool {
 pub fn Notebook.fill(edit self, number: OrderNumber, fern: Fern, day: Date) -> Bool {
   claim result == order_numbered(number).asks_for(fern)
   claim if result { @has_filled(number) } else { identical(self, old self) }
+  claim if result {
+    @pressed.last()?.specimen() is some(shown)
+      and shown.is_like(Specimen { fern, order_number: number, day })
+      and @pressed[..@pressed.size - 1] == (old @pressed).filter(entry => not entry.fills(number))
+  }
+
   claim every entry in old @pressed { entry.fills(number) or @pressed.has(entry) }
+  claim identical(self, Notebook { ..old self, pressed: @pressed })
 
   // The fern is judged as it will be read back.
   entry = Entry { recipe: recipe.write(fern), order_number: number, day }
@@ -93,23 +105,58 @@ pub fn Notebook.fill(edit self, number: OrderNumber, fern: Fern, day: Date) -> B
 
 // Presses a fern that wasn't grown to order. The same fern is only kept once.
 pub fn Notebook.keep(edit self, fern: Fern, day: Date) {
+  claim @pressed.size > 0
+  claim if @pressed[@pressed.size - 1].specimen() returns found {
+    found is some(shown) and shown.is_like(Specimen { fern, day })
+  }
+
+  claim @pressed[..@pressed.size - 1] == (old @pressed).filter(entry => not entry.is_spare(fern))
+  claim identical(self, Notebook { ..old self, pressed: @pressed })
+
   @discard(fern)
   @pressed.push(Entry { recipe: recipe.write(fern), order_number: none, day })
 }
 
 pub fn Notebook.discard(edit self, fern: Fern) {
+  claim @pressed == (old @pressed).filter(entry => not entry.is_spare(fern))
+  claim identical(self, Notebook { ..old self, pressed: @pressed })
+
   // A filled order stays filled, even if the same fern was also pressed for pleasure.
   claim every entry in old @pressed {
     entry.specimen()?.order_number is none or @pressed.has(entry)
   }
 
+  // No other fern is ever thrown out with it.
+  claim every entry in old @pressed {
+    if entry.specimen() is some(shown) and not shown.fern.is_like(fern) { @pressed.has(entry) }
+  }
+
   written = recipe.write(fern)
+  prove every entry in @pressed {
+    (entry.recipe == written) == recipe.describes(entry.recipe, fern)
+  } by {
+    if recipe.describes(entry.recipe, fern) {
+      recipe.are_one_to_one(entry.recipe, fern, written, fern)
+    }
+  }
+
   @pressed.retain(entry => entry.recipe != written or entry.specimen()?.order_number is not none)
 }
 
 // The first order after this one that's still unfilled, going round to the start if need be.
 pub fn Notebook.next_unfilled(self, after: OrderNumber) -> OrderNumber? {
+  claim if result is some(number) { not @has_filled(number) }
+  claim if result is none {
+    every number: OrderNumber { @has_filled(number) }
+  }
+
   for step in 0..postbag.last_number {
+    invariant every passed: OrderNumber {
+      if after < passed <= after + step or passed <= after + step - postbag.last_number {
+        @has_filled(passed)
+      }
+    }
+
     number: OrderNumber = (after + step) % postbag.last_number + 1
     if not @has_filled(number) { return number }
   }
@@ -117,7 +164,26 @@ pub fn Notebook.next_unfilled(self, after: OrderNumber) -> OrderNumber? {
   none
 }
 
-// The herbarium, newest first.
+// The herbarium, newest first. If two entries were saved for one place in it, the newer is shown.
 pub fn Notebook.specimens(self) -> List<Specimen> {
-  @pressed.reversed().filter_map(entry => entry.specimen())
+  claim every shown in result {
+    any entry in @pressed { entry.specimen() == shown }
+  }
+
+  claim every entry in @pressed {
+    if entry.specimen() is some(kept) { result.any(shown => shown.shares_place_with(kept)) }
+  }
+
+  claim if @pressed.last()?.specimen() is some(newest) { result.first() == newest }
+  claim every later in 0..result.size {
+    every earlier in 0..later { not result[earlier].shares_place_with(result[later]) }
+  }
+
+  var found = List<Specimen>()
+  for entry in reverse @pressed {
+    kept = entry.specimen() else continue
+    if not found.any(shown => shown.shares_place_with(kept)) { found.push(kept) }
+  }
+
+  found
 }

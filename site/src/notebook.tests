@@ -44,3 +44,69 @@ test "a fern that fills one order doesn't fill the one that it was saved under" 
   book = Notebook { pressed: [Entry { recipe: "FERN-4-EEL-REEL", order_number: 2, day }] }
   expect not book.has_filled(1) and not book.has_filled(2)
 }
+
+test "entries that were saved twice are shown and counted once" {
+  earlier = Date { year: 2026, month: 12, day: 31 }
+  book = Notebook {
+    pressed: [
+      Entry { recipe: "OAK-2", order_number: none, day: earlier },
+      Entry { recipe: "FERN-4-EEL-REEL", order_number: 1, day: earlier },
+      Entry { recipe: "OAK-2", order_number: 5, day },
+      Entry { recipe: "FERN-4-REEL-EEL", order_number: 1, day },
+    ],
+  }
+
+  expect book.specimens() == [
+    Specimen { fern: fern_of("FERN REEL EEL"), order_number: 1, day },
+    Specimen { fern: fern_of("OAK", unfurlings: 2), day },
+  ]
+}
+
+// The first two fill order 1, the third fills order 2, and the rest are near misses.
+table Plant | recipe: Str            | fills: Int {
+  reel      | "FERN-4-EEL-REEL"      | 1
+  swapped   | "FERN-4-REEL-EEL"      | 1
+  crocus    | "CROCUS-4-SISAL-COCOA" | 2
+  older     | "FERN-5-EEL-REEL"      | 0
+  shorter   | "FERN-4-EEL"           | 0
+}
+
+type Step = fill_first(Plant) | fill_second(Plant) | keep(Plant) | discard(Plant) | reload
+type Steps = List<Step> where it.size <= 12
+
+fn Plant.grown(self) -> Fern { recipe.read(@recipe) else panic("that isn't a recipe") }
+
+test "the herbarium agrees with a plain list" (steps: Steps) {
+  // Each row has an order's number or 0, a recipe, and the day of the month. The newest is first.
+  var book = Notebook {}, model = List<(Int, Text, Int)>()
+  for i, step in steps {
+    today = day.plus_days(i) else panic("that's too late")
+    match step {
+      :fill_first(plant) | :fill_second(plant) => {
+        number = if step is :fill_first(_) { 1 } else { 2 }
+        expect book.fill(number, plant.grown(), today) == (plant.fills == number)
+        if plant.fills == number {
+          model.retain(row => row.0 != number)
+          model.insert(0, (number, plant.recipe, 8 + i))
+        }
+      }
+      :keep(plant) => {
+        book.keep(plant.grown(), today)
+        model.retain(row => row.0 != 0 or row.1 != plant.recipe)
+        model.insert(0, (0, plant.recipe, 8 + i))
+      }
+      :discard(plant) => {
+        book.discard(plant.grown())
+        model.retain(row => row.0 != 0 or row.1 != plant.recipe)
+      }
+      :reload => book = try json.try_decode<Notebook>(json.encode(book))
+    }
+
+    rows = book.specimens()
+      .map(it => (it.order_number else 0, recipe.write(it.fern), Int(it.day?.day else 0)))
+    expect rows == model
+    for number in 1..=2 {
+      expect book.has_filled(number) == model.any(row => row.0 == number)
+    }
+  }
+}

@@ -8,6 +8,16 @@ import ./words { Word }
 // One that wasn't grown to order has no `order_number`, and one that came in a link has no `day`.
 pub data Specimen { fern: Fern, order_number: OrderNumber? = none, day: Date? = none }
 
+// Whether two specimens are the same plant, with the same label.
+pub spec fn Specimen.is_like(self, other: Specimen) -> Bool {
+  @fern.is_like(other.fern) and @order_number == other.order_number and @day == other.day
+}
+
+// The herbarium has one place for each order, and one for each fern that was grown for pleasure.
+pub fn Specimen.shares_place_with(self, other: Specimen) -> Bool {
+  @order_number == other.order_number and (@order_number is not none or @fern == other.fern)
+}
+
 // A botanical name, made from the seed and the first two words.
 pub fn Specimen.name(self) -> Text {
   seed = root_of(@fern.seed)
