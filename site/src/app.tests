@@ -1,5 +1,7 @@
 import test_tabs { css, open_blank_tab, open_tab }
 
+import ./helpers { open_with_notebook }
+
 with test_tabs
 
 test "the page opens on FERN, which can be seen at each unfurling" {
@@ -28,6 +30,23 @@ test "a notebook that can't be read is started afresh" {
   tab.store(:local, "notebook", `{"open_order": 900}`)
   tab.visit("/")
   expect tab.is_visible("Order 1 of 100")
+}
+
+test "one bad field doesn't cost the herbarium" {
+  damaged = `{"open_order":101,"pressed":[{"recipe":"OAK-2","day":"2027-01-08"}]}`
+  tab = open_with_notebook(damaged)
+  expect tab.is_visible("Order 1 of 100")
+  tab.click("RILL")
+  tab.reload()
+  tab.click("Herbarium")
+  expect tab.texts(css(".herbarium li")) == ["Oakopteris simplex"]
+  expect tab.stored(:local, "notebook.replaced") == damaged
+}
+
+test "text that's no notebook at all is set aside before it's written over" {
+  tab = open_with_notebook(`{"pressed":[{"recipe":"OAK-2",`)
+  tab.click("RILL")
+  expect tab.stored(:local, "notebook.unread") == `{"pressed":[{"recipe":"OAK-2",`
 }
 
 test "the game can still be played when nothing can be saved" {

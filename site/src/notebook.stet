@@ -9,7 +9,7 @@ import ./specimen { Specimen }
 import ./spelling { leaves_of }
 import ./words
 
-pub data Entry { recipe: Text, order_number: OrderNumber?, day: Date }
+pub data Entry { recipe: Text, order_number: OrderNumber?, day: Date? }
 pub Entry is Json
 
 // An entry's order number isn't taken on trust. If its fern doesn't fill that order, it's a
@@ -47,6 +47,44 @@ pub data Notebook {
 }
 
 pub Notebook is Json
+
+// Reads a saved notebook. A bad field costs only itself, since the next save writes over whatever
+// isn't read here. Returns none if the text isn't even a JSON object.
+pub fn read(text: Str) -> Notebook? {
+  claim if json.try_decode<Notebook>(text) is some(whole) { result == whole }
+
+  json.try_decode<Notebook>(text) else salvage(text)
+}
+
+pub proof fn reads_back(book: Notebook) { claim read(json.encode(book)) == book }
+
+fn salvage(text: Str) -> Notebook? {
+  lenient = json.Options { allow_duplicates: true, keep_deeper_raw: true }
+  doc = json.parse_with(text, lenient) catch _ { return none }
+  if doc.root().value() is not :object(_) { return none }
+
+  var book = Notebook {
+    open_order: order_number_at(doc.at("open_order")) else 1,
+    greenhouse: doc.at("greenhouse").as_text() else "",
+  }
+
+  for pair in doc.at("drafts").as_list() else json.no_items {
+    number = order_number_at(pair.item(0)) else continue
+    book.drafts[number] = pair.item(1).as_text() else continue
+  }
+
+  for entry in doc.at("pressed").as_list() else json.no_items {
+    book.pressed.push(Entry {
+      recipe: entry.at("recipe").as_text() else continue,
+      order_number: order_number_at(entry.at("order_number")),
+      day: Date.parse(entry.at("day").as_text() else ""),
+    })
+  }
+
+  book
+}
+
+fn order_number_at(node: json.Node) -> OrderNumber? { OrderNumber.of(try node.as_int()) }
 
 // The player's attempt at an order. Whatever was saved, it's grown on the order's own terms.
 pub fn Notebook.draft(self, number: OrderNumber) -> Fern {

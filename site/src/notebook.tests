@@ -110,3 +110,68 @@ test "the herbarium agrees with a plain list" (steps: Steps) {
     }
   }
 }
+
+// A notebook as the first release saved it, with each value in a field that a test can spoil.
+data SavedText {
+  open_order: Str = "2",
+  draft_number: Str = "1",
+  draft: Str = `"FERN-4-EEL"`,
+  greenhouse: Str = `"OAK-3"`,
+  recipe: Str = `"FERN-4-EEL-REEL"`,
+  order_number: Str = "1",
+  day: Str = `"2027-01-08"`,
+}
+
+fn SavedText.notebook(self) -> Notebook? {
+  pairs = "[[{@draft_number},{@draft}],[2,\"CROCUS-4\"]]"
+  entry = "\{\"recipe\":{@recipe},\"order_number\":{@order_number},\"day\":{@day}}"
+  pressed = "[{entry},\{\"recipe\":\"OAK-2\",\"day\":\"2027-01-08\"}]"
+  read(
+    "\{\"open_order\":{@open_order},\"drafts\":{pairs},\"greenhouse\":{@greenhouse},\"pressed\":{pressed}}"
+  )
+}
+
+const filling = Entry { recipe: "FERN-4-EEL-REEL", order_number: 1, day }
+const spare = Entry { recipe: "OAK-2", order_number: none, day }
+const drafts: List<(Int, Text)> = [(1, "FERN-4-EEL"), (2, "CROCUS-4")]
+
+const intact = Notebook {
+  open_order: 2,
+  drafts: Map.of(drafts, it => it),
+  greenhouse: "OAK-3",
+  pressed: [filling, spare],
+}
+
+expect SavedText {}.notebook() == intact
+
+test "a bad value costs only its own field, draft or entry" {
+  deep = "[".repeat(500) + "]".repeat(500)
+  bad = each("1.5", "true", "[]", `{"a":1,"a":2}`, "1e999", "99999999999999999999", deep[..])
+  one_draft = Notebook { ..intact, drafts: Map.of(drafts[1..], it => it) }
+  expect SavedText { open_order: bad }.notebook() == Notebook { ..intact, open_order: 1 }
+  expect SavedText { greenhouse: bad }.notebook() == Notebook { ..intact, greenhouse: "" }
+  expect SavedText { draft_number: bad }.notebook() == one_draft
+  expect SavedText { draft: bad }.notebook() == one_draft
+  expect SavedText { recipe: bad }.notebook() == Notebook { ..intact, pressed: [spare] }
+  expect SavedText { order_number: bad }.notebook()
+    == Notebook { ..intact, pressed: [Entry { ..filling, order_number: none }, spare] }
+  expect SavedText { day: bad }.notebook()
+    == Notebook { ..intact, pressed: [Entry { ..filling, day: none }, spare] }
+}
+
+test "a number or a day that's out of range costs only itself" {
+  bad = each("0", "101", "-1", `"2027-02-30"`, "null")
+  expect SavedText { open_order: bad }.notebook() == Notebook { ..intact, open_order: 1 }
+  expect SavedText { order_number: bad, day: bad }.notebook()?.pressed
+    == [Entry { ..filling, order_number: none, day: none }, spare]
+}
+
+test "a bad list, or a bad row in one, leaves the rest" {
+  good = `{"recipe":"OAK-2","day":"2027-01-08"}`
+  expect read("\{\"drafts\":7,\"pressed\":[null,7,\{},{good}]}") == Notebook { pressed: [spare] }
+  expect read(`{"greenhouse":"OAK-3","pressed":"none"}`) == Notebook { greenhouse: "OAK-3" }
+  expect read("\{\"open_order\":1,\"open_order\":1,\"pressed\":[{good}]}")
+    == Notebook { pressed: [spare] }
+}
+
+expect read(each("", "null", "[]", "7", `{"pressed":[`)) is none

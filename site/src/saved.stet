@@ -8,7 +8,7 @@ import ./postbag { OrderNumber }
 import ./recipe
 import ./specimen { Specimen }
 
-live slot = storage.slot("notebook", Notebook {})
+live slot = storage.slot("notebook", Notebook {}, from_text: notebook.read)
 pub live book: Notebook = @slot.value
 
 pub fn open_order(number: OrderNumber) { @slot.change(it => it.open_order = number) }
