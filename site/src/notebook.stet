@@ -39,14 +39,25 @@ spec fn Entry.is_spare(self, fern: Fern) -> Bool {
   recipe.describes(@recipe, fern) and @specimen()?.order_number is none
 }
 
-pub data Notebook {
-  open_order: OrderNumber = 1,
+// Other files can't write these fields, so every change goes through a method here.
+pub type Notebook {
+  pub readonly open_order: OrderNumber = 1,
   drafts: Map<Int, Text> = Map(),
   greenhouse: Text = "",
   pressed: List<Entry> = [],
 }
+  // Once an order is filled, it stays filled.
+  claim every method {
+    every entry in old @pressed {
+      if entry.specimen()?.order_number is some(filled) {
+        any kept in @pressed { kept.specimen()?.order_number == filled }
+      }
+    }
+  }
 
 pub Notebook is Json
+
+pub fn Notebook.new() -> Notebook { Notebook {} }
 
 // Reads a saved notebook. A bad field costs only itself, since the next save writes over whatever
 // isn't read here. Returns none if the text isn't even a JSON object.
@@ -86,17 +97,52 @@ fn salvage(text: Str) -> Notebook? {
 
 fn order_number_at(node: json.Node) -> OrderNumber? { OrderNumber.of(try node.as_int()) }
 
+pub fn Notebook.turn_to(edit self, number: OrderNumber) {
+  claim identical(self, Notebook { ..old self, open_order: number })
+
+  @open_order = number
+}
+
+pub fn Notebook.keep_draft(edit self, number: OrderNumber, fern: Fern) {
+  claim @drafts.get(number) is some(text) and recipe.describes(text, fern)
+  claim every other: Int {
+    other == number or @drafts.get(other) == (old @drafts).get(other)
+  }
+
+  claim identical(self, Notebook { ..old self, drafts: @drafts })
+
+  @drafts[number] = recipe.write(fern)
+}
+
 // The player's attempt at an order. Whatever was saved, it's grown on the order's own terms.
 pub fn Notebook.draft(self, number: OrderNumber) -> Fern {
   spec source = order_numbered(number).source
   claim result.seed == source.seed and result.unfurlings == source.unfurlings
   claim result.words.size <= source.allowance
 
+  // The words that were kept come back, unless there were more than the order allows.
+  claim every fern: Fern {
+    if @drafts.get(number) is some(text) and recipe.describes(text, fern) {
+      fern.words.size > source.allowance or result.words == fern.words
+    }
+  }
+
   saved = recipe.read(@drafts.get(number) else "")
   order_numbered(number).source.with_words(saved?.words else postbag.starting_words(number))
 }
 
+pub fn Notebook.plant(edit self, fern: Fern) {
+  claim recipe.describes(@greenhouse, fern)
+  claim identical(self, Notebook { ..old self, greenhouse: @greenhouse })
+
+  @greenhouse = recipe.write(fern)
+}
+
 pub fn Notebook.greenhouse_fern(self) -> Fern {
+  claim every fern: Fern {
+    if recipe.describes(@greenhouse, fern) { result.is_like(fern) }
+  }
+
   recipe.read(@greenhouse) else Fern(words.named("FROND"), 8, most_words)
     .with_words(["ROOT", "OTTER", "EEL"].map(spelling => words.named(spelling)))
 }

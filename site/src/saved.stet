@@ -5,19 +5,18 @@ import time { Date }
 import ./fern { Fern }
 import ./notebook { Notebook }
 import ./postbag { OrderNumber }
-import ./recipe
 import ./specimen { Specimen }
 
-live slot = storage.slot("notebook", Notebook {}, from_text: notebook.read)
+live slot = storage.slot("notebook", Notebook(), from_text: notebook.read)
 pub live book: Notebook = @slot.value
 
-pub fn open_order(number: OrderNumber) { @slot.change(it => it.open_order = number) }
+pub fn open_order(number: OrderNumber) { @slot.change(it => it.turn_to(number)) }
 
 pub fn keep_draft(number: OrderNumber, fern: Fern) {
-  @slot.change(it => it.drafts[number] = recipe.write(fern))
+  @slot.change(it => it.keep_draft(number, fern))
 }
 
-pub fn plant_in_greenhouse(fern: Fern) { @slot.change(it => it.greenhouse = recipe.write(fern)) }
+pub fn plant_in_greenhouse(fern: Fern) { @slot.change(it => it.plant(fern)) }
 
 // Returns none if the fern doesn't fill the order.
 pub fn fill(number: OrderNumber, fern: Fern) -> Specimen? {
