@@ -56,3 +56,22 @@ test "a saved fern that doesn't fill its order earns no stamp, and is kept as a 
   tab.click("Discard")
   expect names(tab) == ["Fernopteris eelifolia var. reelata"]
 }
+
+const pinned: Str = embed "golden/orders.txt"
+
+// The page runs as JavaScript, so this also shows that it judges the orders as the other tests do.
+test "a notebook with all hundred orders filled still has them all filled" {
+  set_time_limit(120s)
+  entries = pinned.lines().map(line => {
+    cells = line.split_text(" | ").list()
+    "\{\"recipe\":\"{cells[2]}\",\"order_number\":{cells[0]},\"day\":\"2027-01-08\"}"
+  })
+
+  tab = open_with_notebook("\{\"pressed\":[{entries.join(",")}]}")
+  tab.click("REEL")
+  tab.click("Press this fern")
+  expect tab.is_visible("That’s every order filled. No collector could ask for more.")
+  tab.click("Close")
+  tab.click("Herbarium")
+  expect tab.texts(css(".summary")) == ["100 specimens, and 100 of 100 orders filled"]
+}

@@ -42,7 +42,7 @@ test "the orders are the same as they have always been" {
 // wishes.
 const pinned: Str = embed "golden/orders.txt"
 
-// If this fails, mend the code. The file is what players have been sent, so don't write it afresh.
+// The file has what players have been sent. Only change it to follow a new wording of the wishes.
 test "all hundred orders have the terms, hints and wishes that they were first sent with" {
   set_time_limit(120s)
   expect pinned.lines().size == last_number

@@ -14,3 +14,29 @@ expect told(:share_between(:d, 5, 10)) == "From 5% to 10% D leaves: 9.3%"
 expect told(:exactly(:l, 12)) == "Exactly 12 L leaves: 37"
 expect told(:twice_as_many(:l, :d)) == "Some D leaves, and at least twice as many L: 4 D and 37 L"
 expect told(:leaves_at_least(2000)) == "At least 2,000 leaves in all: 43"
+
+// What a player would take a shown share to be, in hundredths of a percent.
+fn as_read(shown: Str) -> Int {
+  figure = shown.replace("over ", "").replace("under ", "").replace("%", "")
+  hundredths =
+    ((figure.to_float() else panic("that isn't a share")) * 100.0).round().to_int_clamped()
+  if shown.starts_with("over") {
+    hundredths + 1
+  } else if shown.starts_with("under") {
+    hundredths - 1
+  } else {
+    hundredths
+  }
+}
+
+test "a share is shown on the side of each limit that it's really on" {
+  total = each(1, 3, 20, 43, 1999, 2001, 20_000, 20_001, 13_060_694_016)
+  for limit in 0..=100 by 5 {
+    nearest = total * limit / 100
+    for count in max(nearest - 1, 0)..=min(nearest + 1, total) {
+      shown = as_read(share(count, total))
+      expect (shown < limit * 100) == (count * 100 < limit * total)
+      expect (shown > limit * 100) == (count * 100 > limit * total)
+    }
+  }
+}
