@@ -40,7 +40,6 @@ pub fn Census.of(fern: Fern) -> Census {
   buds_by_letter = keep_kind(fern, counts, are_buds: true)
   proof census_lemmas.letters_add_up(fern, tips, false, leaves_by_letter)
   proof census_lemmas.letters_add_up(fern, tips, true, buds_by_letter)
-  prove tips.size <= most_tips
   Census { leaves_by_letter, total: add_up(leaves_by_letter), buds: add_up(buds_by_letter) }
 }
 

@@ -38,7 +38,6 @@ pub fn read(text: Str) -> Fern? {
       prove every i in 0..fern.words.size { parts[2..][i] == capitals(fern.words[i].letters) }
       prove every i in 0..fern.words.size { words.find(parts[2..][i]) == fern.words[i] }
       prove chosen == fern.words
-      prove grown.is_like(fern)
       are_one_to_one(written, grown, text, fern)
     }
   }

@@ -97,7 +97,6 @@ pub proof fn is_in_the_list(word: Word) {
 
   prove has_every_word
   prove all.map(it => it.letters) == listed
-  prove any other in all { other.letters == word.letters }
 }
 
 // Letters as the bytes of their capitals.
