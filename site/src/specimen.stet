@@ -15,6 +15,12 @@ pub spec fn Specimen.is_like(self, other: Specimen) -> Bool {
 
 // The herbarium has one place for each order, and one for each fern that was grown for pleasure.
 pub fn Specimen.shares_place_with(self, other: Specimen) -> Bool {
+  claim if @order_number is some(number) {
+    result == (other.order_number == number)
+  } else {
+    result == (other.order_number is none and @fern == other.fern)
+  }
+
   @order_number == other.order_number and (@order_number is not none or @fern == other.fern)
 }
 
