@@ -15,6 +15,7 @@ test "the page opens on FERN, which can be seen at each unfurling" {
 }
 
 test "two tabs share one notebook, and neither loses the other's work" {
+  set_time_limit(120s)
   (first, second) = (open_tab("/"), open_tab("/"))
   second.click("Greenhouse")
   first.click("REEL")

@@ -77,3 +77,17 @@ test "the fern can be magnified and dragged, and is shown whole again when its w
   tab.click("REEL")
   expect tab.count(css(".power")) == 0
 }
+
+test "the wheel and a pinch both magnify the fern" {
+  tab = open_grown()
+  for _ in 0..5 { tab.scroll_by(canvas, 0.0, -200.0) }
+  expect tab.count(css(".power")) == 1
+  tab.press_in(canvas, "0")
+  expect tab.count(css(".power")) == 0
+
+  tab.finger_down(canvas, 200.0, 200.0)
+  tab.finger_down(canvas, 250.0, 200.0, finger: 2)
+  tab.finger_move(canvas, 350.0, 200.0, finger: 2)
+  tab.cancel_touch()
+  expect tab.texts(css(".power")) == ["×3"]
+}
