@@ -31,28 +31,66 @@ The brief in SPEC.md leaves these open, so they were decided here.
 - Shares are judged exactly, with both limits included. They're shown rounded down, and one that's
   just past a limit reads "over 30%".
 - The leaves that are drawn larger count for no more than the smallest.
-- An order's number decides what it asks, so changing the word list, wild.stet or postbag.stet changes
-  the orders under people's saved work.
+- An order's number decides what it asks, so changing the word list, wild.stet or postbag.stet would
+  change the orders under people's saved work. site/src/golden pins the orders and the words.
+- A saved specimen counts for its order only if its fern does fill it. Otherwise it's shown as grown
+  for pleasure. The herbarium shows one specimen for each order, and one for each other fern.
+- A bad field in the saved notebook costs only itself: a specimen with a bad date loses its date, and
+  the rest is kept. Text that isn't a JSON object is set aside as "notebook.unread" at the next save,
+  and the game starts afresh.
+
+## What's checked
 
 **Proved,** for every fern and order that the page can make:
 
-- A letter has at most one word, that word begins with the letter, and a fern has no more words than
-  it's allowed. Choosing or taking back a word leaves the other letters' words alone (fern.stet).
+- Every word is from the built-in list. A letter has at most one word, that word begins with the
+  letter, and a fern has no more words than it's allowed (words.stet, fern.stet).
+- Choosing a word gives it to its letter if there's room, and choosing it again takes it back. Neither
+  changes another letter's word, the seed, the unfurlings or the allowance (fern.stet).
 - The counts of each letter's leaves, of all leaves and of buds are just what you'd get by spelling
-  the whole fern out. Counting and judging never overflow (census.stet, spelling.stet, wish.stet).
-- Every order is met by the fern that it was derived from, which keeps to the order's allowance of
-  words (order.stet). A fern with another seed, another age or too many words doesn't fill it.
-- Whatever was saved, a draft has its order's seed and unfurlings, and no more than its allowance of
-  words. Pressing for an order succeeds just when the fern fills it, and loses no other specimen
-  (notebook.stet).
+  the whole fern out. Counting and judging always end, and never overflow (census.stet, spelling.stet).
+- A fern fills an order just when it has the order's seed and unfurlings, has no more words than are
+  allowed, and meets every wish once it's spelled out and its leaves are counted one by one
+  (wish.stet, order.stet).
+- Every order is filled by the fern that it was derived from (order.stet).
+- A fern's recipe, which is what's saved or put in a link, reads back with the same seed, unfurlings
+  and words, and no different fern has that recipe (recipe.stet).
+
+And for every notebook, whatever was saved in it (notebook.stet):
+
+- A draft has its order's seed and unfurlings, and no more than its allowance of words. Drafts and
+  the greenhouse's fern come back with the words that were kept, and keeping one changes nothing else.
+- An order counts as filled just when a fern that's saved for it does fill it, and no change to the
+  notebook makes it unfilled again. The next order that's offered is an unfilled one, if any is left.
+- Pressing for an order succeeds just when the fern fills it. What's pressed, for an order or for
+  pleasure, reads back as the fern that was grown, with its order and day.
+- Pressing replaces only that order's specimen, or in the greenhouse that same fern's. Discarding
+  removes only that fern's specimen, and never one that fills an order.
+- The herbarium lists only what's saved. It has one specimen for each filled order and one for each
+  other fern, with the latest pressing first.
+- A notebook's JSON reads back as the same notebook.
+
+**Where the proofs stop.** They're about these functions' answers, and assume that memory doesn't run
+out. None covers a view, the canvas, the browser's storage, or saved.stet, which joins the notebook to
+that storage. The proof that an order can be filled would hold even if it had no wishes, so what each
+order asks is only tested.
 
 **Only tested:**
 
-- That each wish is judged as its words say, and that the page shows the right figures.
-- That all hundred orders do get made, and that none can be filled with a single word.
-- That a fern laid out in full detail has just the leaves and buds that are counted, up to four
-  unfurlings. Of the painting itself, the tests read only a few pixels.
-- Saving, links, pictures, gestures, and the layout on a phone.
+- That all hundred orders have the seed, unfurlings, allowance, wishes and hints that they were first
+  sent with, and that none can be filled with a single word. The build derives them, so it can't
+  finish unless they all get made.
+- That the controls call the proved functions, that each wish is worded as it's judged, that the page
+  shows the right figures, and that a share is never shown on the wrong side of a limit.
+- What's recovered from a damaged notebook, and that two tabs keep each other's work. A browser has no
+  lock on its storage, so if two tabs save within a few milliseconds, one change may be lost.
+- That a fern laid out in full detail has just the leaves and buds that are counted, and that the
+  letters spelled out below it are right, up to four unfurlings. Of the painting itself, the tests
+  read only a few pixels.
+- Reloading, links, pictures, gestures, and the layout on a phone.
+
+**Checked at run time:** the sums and indexes outside counting and judging that the prover didn't
+settle, as in the drawing and the labels. `stet check -v` lists them.
 
 ## The code
 
