@@ -35,6 +35,20 @@ test "changing a draft leaves its specimen as it was pressed" {
   expect names(tab) == ["Fernopteris eelifolia var. reelata"]
 }
 
+test "filling an order another way keeps the fern that filled it before" {
+  before = `"pressed": [{"recipe": "XENON-4-NOON-ONION", "order_number": 3, "day": "2026-12-31"}]`
+  draft = `"open_order": 3, "drafts": [[3, "XENON-4-EIDER-NEST"]]`
+  tab = open_with_notebook("\{{before}, {draft}}")
+  tab.click("Press this fern")
+  tab.click("Close")
+  tab.click("Herbarium")
+  expect names(tab)
+    == ["Xenonopteris eiderifolia var. nestata", "Xenonopteris noonifolia var. onionata"]
+  expect tab.texts(css(".summary")) == ["2 specimens, and 1 of 100 orders filled"]
+  tab.click("Xenonopteris noonifolia var. onionata")
+  expect tab.texts(css("dialog li"))[2] == "Grown for pleasure, Dec 31, 2026"
+}
+
 test "a saved fern that doesn't fill its order earns no stamp, and is kept as a plain specimen" {
   tab = open_with_notebook(
     `{"pressed": [{"recipe": "OAK-2", "order_number": 1, "day": "2027-01-08"}]}`
