@@ -54,6 +54,12 @@ pub type Notebook {
       }
     }
   }
+  // A fern that has been pressed stays in the herbarium until the player discards it.
+  claim every method except [discard] {
+    every entry in old @pressed {
+      any kept in @pressed { kept.recipe == entry.recipe }
+    }
+  }
 
 pub Notebook is Json
 
