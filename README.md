@@ -35,6 +35,7 @@ The brief in SPEC.md leaves these open, so they were decided here.
   change the orders under people's saved work. site/src/golden pins the orders and the words.
 - A saved specimen counts for its order only if its fern does fill it. Otherwise it's shown as grown
   for pleasure. The herbarium shows one specimen for each order, and one for each other fern.
+- If an order is filled again with another fern, the earlier one stays, as grown for pleasure.
 - A bad field in the saved notebook costs only itself: a specimen with a bad date loses its date, and
   the rest is kept. Text that isn't a JSON object is set aside as "notebook.unread" at the next save,
   and the game starts afresh.
@@ -64,8 +65,9 @@ And for every notebook, whatever was saved in it (notebook.stet):
   notebook makes it unfilled again. The next order that's offered is an unfilled one, if any is left.
 - Pressing for an order succeeds just when the fern fills it. What's pressed, for an order or for
   pleasure, reads back as the fern that was grown, with its order and day.
-- Pressing replaces only that order's specimen, or in the greenhouse that same fern's. Discarding
-  removes only that fern's specimen, and never one that fills an order.
+- A fern that has been pressed stays until it's discarded. Pressing changes only that order's
+  specimen, or in the greenhouse that same fern's. Discarding removes only that fern's specimen, and
+  never one that fills an order.
 - The herbarium lists only what's saved. It has one specimen for each filled order and one for each
   other fern, with the latest pressing first.
 - A notebook's JSON reads back as the same notebook.

@@ -34,6 +34,14 @@ fn Entry.fills(self, number: OrderNumber) -> Bool {
   @order_number == number and @specimen()?.order_number == number
 }
 
+// The same entry once another has taken its place for this order.
+fn Entry.released_from(self, number: OrderNumber) -> Entry {
+  claim result.recipe == @recipe and result.day == @day
+  claim if @fills(number) { result.order_number is none } else { result == self }
+
+  if @fills(number) { Entry { ..self, order_number: none } } else { self }
+}
+
 // Whether an entry has this fern, and fills no order.
 spec fn Entry.is_spare(self, fern: Fern) -> Bool {
   recipe.describes(@recipe, fern) and @specimen()?.order_number is none
@@ -166,14 +174,18 @@ pub fn Notebook.has_filled(self, number: OrderNumber) -> Bool {
   @pressed.any(entry => entry.fills(number))
 }
 
-// Presses a fern for a collector, in place of any that was pressed for the same order before.
+// Presses a fern for a collector. If another fern had filled the order, it stays as a plain
+// specimen.
 pub fn Notebook.fill(edit self, number: OrderNumber, fern: Fern, day: Date) -> Bool {
   claim result == order_numbered(number).asks_for(fern)
   claim if result { @has_filled(number) } else { identical(self, old self) }
   claim if result {
     @pressed.last()?.specimen() is some(shown)
       and shown.is_like(Specimen { fern, order_number: number, day })
-      and @pressed[..@pressed.size - 1] == (old @pressed).filter(entry => not entry.fills(number))
+      and @pressed[..@pressed.size - 1]
+        == (old @pressed)
+          .filter(entry => not (entry.fills(number) and entry.recipe == recipe.write(fern)))
+          .map(entry => entry.released_from(number))
   }
 
   claim every entry in old @pressed { entry.fills(number) or @pressed.has(entry) }
@@ -188,7 +200,8 @@ pub fn Notebook.fill(edit self, number: OrderNumber, fern: Fern, day: Date) -> B
   }
 
   if not entry.fills(number) { return false }
-  @pressed.retain(other => not other.fills(number))
+  @pressed.retain(other => not (other.fills(number) and other.recipe == entry.recipe))
+  @pressed = @pressed.map(other => other.released_from(number))
   @pressed.push(entry)
   true
 }

@@ -2,12 +2,15 @@ import ./helpers { fern_of }
 
 const day = Date { year: 2027, month: 1, day: 8 }
 
-test "only a fern that fills the order is pressed, and a second takes the first one's place" {
+test "only a fern that fills the order is pressed, and a second takes the order from the first" {
   var book = Notebook {}
   expect not book.fill(1, fern_of("FERN EEL REED"), day) and not book.has_filled(1)
   expect book.fill(1, fern_of("FERN EEL REEL"), day)
   expect book.fill(1, fern_of("FERN REEL EEL"), day)
-  expect book.specimens() == [Specimen { fern: fern_of("FERN REEL EEL"), order_number: 1, day }]
+  expect book.specimens() == [
+    Specimen { fern: fern_of("FERN REEL EEL"), order_number: 1, day },
+    Specimen { fern: fern_of("FERN EEL REEL"), day },
+  ]
 }
 
 test "the next order skips those that are filled, and goes round at the end" {
@@ -86,7 +89,11 @@ test "the herbarium agrees with a plain list" (steps: Steps) {
         number = if step is :fill_first(_) { 1 } else { 2 }
         expect book.fill(number, plant.grown(), today) == (plant.fills == number)
         if plant.fills == number {
-          model.retain(row => row.0 != number)
+          model.retain(row => row.0 != number or row.1 != plant.recipe)
+          for edit row in model {
+            if row.0 == number { row.0 = 0 }
+          }
+
           model.insert(0, (number, plant.recipe, 8 + i))
         }
       }
@@ -104,7 +111,8 @@ test "the herbarium agrees with a plain list" (steps: Steps) {
 
     rows = book.specimens()
       .map(it => (it.order_number else 0, recipe.write(it.fern), Int(it.day?.day else 0)))
-    expect rows == model
+    expect rows
+      == model.filter(row => model.first_where(it => (it.0, it.1) == (row.0, row.1)) == row)
     for number in 1..=2 {
       expect book.has_filled(number) == model.any(row => row.0 == number)
     }
