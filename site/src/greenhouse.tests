@@ -1,4 +1,4 @@
-import test_tabs { BrowserTab, css, open_blank_tab, role }
+import test_tabs { BrowserTab, css, open_blank_tab, open_tab, role }
 
 with test_tabs
 
@@ -12,6 +12,7 @@ fn open_greenhouse(recipe: Str) -> BrowserTab {
 }
 
 fn caption(tab: BrowserTab) -> Text { tab.texts(css(".caption")).join("") }
+fn spelled(tab: BrowserTab) -> Text { tab.texts(css(".spelled")).join("") }
 
 test "billions of tips are counted exactly, however small they're drawn" {
   tab = open_greenhouse("ACACIA-1-ACACIA-CACTUS-ICICLE-LAUREL-SORREL-UNFURL-RIVER-EIDER")
@@ -43,6 +44,35 @@ test "a surprise and a clearing can both be taken back" {
   expect tab.is_visible("Your words 0 of 8")
   for _ in 0..2 { tab.click("Go back") }
   expect tab.texts(css(".spelled")) == ["FEELEELLRN"] and tab.is_disabled("Go back")
+}
+
+test "planting a fern from a link can be taken back" {
+  tab = open_greenhouse("OAK-1-OTTER")
+  tab.visit("/?fern=FERN-1-EEL")
+  tab.click("Plant it in my greenhouse")
+  expect spelled(tab) == "FEELRN" and tab.is_enabled("Go back")
+  tab.click("Go back")
+  expect spelled(tab) == "OTTERAK"
+}
+
+test "a surprise can still be taken back after a look at the herbarium" {
+  tab = open_greenhouse("OAK-1-OTTER")
+  tab.click("Surprise me")
+  tab.click("Herbarium")
+  tab.click("Greenhouse")
+  expect tab.is_enabled("Go back")
+  tab.click("Go back")
+  expect spelled(tab) == "OTTERAK"
+}
+
+test "going back takes back one change, and not all that another tab has done since" {
+  first = open_greenhouse("OAK-1-OTTER")
+  first.click("OWL")
+  second = open_tab("/")
+  second.click("Greenhouse")
+  for control in ["Letter A", "ASH", "Letter K", "KELP"] { second.click(control) }
+  first.click("Go back")
+  expect spelled(first) == "OWLASHK" and spelled(second) == "OWLASHK"
 }
 
 test "a fern that's all buds says so" {
