@@ -52,8 +52,17 @@ pub type Notebook {
   pub readonly open_order: OrderNumber = 1,
   drafts: Map<Int, Text> = Map(),
   greenhouse: Text = "",
+  uprooted: List<Text> = [],  // What the greenhouse held before, with the latest last.
   pressed: List<Entry> = [],
 }
+  // Whatever replaces the greenhouse's fern, that fern is kept to go back to.
+  claim every method {
+    if @greenhouse == old @greenhouse {
+      @uprooted == old @uprooted
+    } else {
+      @uprooted.last() == old @greenhouse
+    }
+  }
   // Once an order is filled, it stays filled.
   claim every method {
     every entry in old @pressed {
