@@ -7,7 +7,8 @@ word end as leaves.
 - **Orders.** A hundred orders ask for particular leaves, such as at least 90% L and no D. Pick a
   letter, or tap its leaf, and choose one of its six words. Once every wish is met, press the fern.
   If you're stuck, a hint gives away a word.
-- **Greenhouse.** Grow any seed from the list, with up to 8 words and 12 unfurlings.
+- **Greenhouse.** Grow any seed from the list, with up to 8 words and 12 unfurlings. Go back takes back
+  the latest change, even one from a link, another tab or an earlier visit.
 - **Herbarium.** Pressed specimens are kept in this browser. Each can be saved as a picture, or sent
   as a link.
 
@@ -61,6 +62,7 @@ And for every notebook, whatever was saved in it (notebook.stet):
 
 - A draft has its order's seed and unfurlings, and no more than its allowance of words. Drafts and
   the greenhouse's fern come back with the words that were kept, and keeping one changes nothing else.
+- Whatever replaces the greenhouse's fern keeps it to go back to, for the latest thousand changes.
 - An order counts as filled just when a fern that's saved for it does fill it, and no change to the
   notebook makes it unfilled again. The next order that's offered is an unfilled one, if any is left.
 - Pressing for an order succeeds just when the fern fills it. What's pressed, for an order or for
@@ -105,7 +107,8 @@ It's all in site/src.
 | State | saved |
 | Views | app, the rooms orders, greenhouse and herbarium, and the bench that the first two share |
 
-It uses Stet's look, tabs, dialog, toasts, tooltips, combobox, icons, data_table, undo and gestures.
+It uses Stet's look, tabs, dialog, toasts, tooltips, combobox, icons, data_table and gestures.
 From extra/zoomable it takes only the buttons, since its frame enlarges a finished picture, and a
 fern has to be drawn afresh to show more. It leaves extra/panes and widgets/shortcuts, since the
-panels need no resizing and the only keys belong to the canvas.
+panels need no resizing and the only keys belong to the canvas. It leaves extra/undo, since the
+greenhouse's steps are saved in the notebook, where every tab shares them.

@@ -1,7 +1,6 @@
 // The screen where any fern can be grown, with no order to fill.
 import icons { Icon }
 import random
-import extra/undo
 import widgets/combobox
 
 import ./bench { Bench }
@@ -14,18 +13,10 @@ import ./words { Word }
 
 pub view Greenhouse() {
   live growing = saved.book.greenhouse_fern()
-  var history = undo.History<Fern>.new()
   var pressed: Specimen? = none
 
   fn plant(next: Fern) {
-    if next == @growing { return }
-    @history.record(copy @growing)
-    saved.plant_in_greenhouse(next)
-  }
-
-  fn go_back() {
-    var earlier = copy @growing
-    if @history.undo(edit earlier) { saved.plant_in_greenhouse(earlier) }
+    if next != @growing { saved.plant_in_greenhouse(next) }
   }
 
   fn surprise() {
@@ -55,7 +46,9 @@ pub view Greenhouse() {
       <button disabled={@growing.words.is_empty()} on.click={plant(@growing.with_words([]))}>
         "Clear words"
       </button>
-      <button disabled={not @history.can_undo()} on.click={go_back()}>"Go back"</button>
+      <button disabled={not saved.book.can_go_back()} on.click={saved.go_back_in_greenhouse()}>
+        "Go back"
+      </button>
     </div>
     <button class="primary press" on.click={@pressed = saved.keep(@growing)}>
       "Press this fern"

@@ -9,6 +9,8 @@ import ./specimen { Specimen }
 import ./spelling { leaves_of }
 import ./words
 
+const most_steps_back = 1000
+
 pub data Entry { recipe: Text, order_number: OrderNumber?, day: Date? }
 pub Entry is Json
 
@@ -56,7 +58,7 @@ pub type Notebook {
   pressed: List<Entry> = [],
 }
   // Whatever replaces the greenhouse's fern, that fern is kept to go back to.
-  claim every method {
+  claim every method except [go_back] {
     if @greenhouse == old @greenhouse {
       @uprooted == old @uprooted
     } else {
@@ -105,6 +107,10 @@ fn salvage(text: Str) -> Notebook? {
   for pair in doc.at("drafts").as_list() else json.no_items {
     number = order_number_at(pair.item(0)) else continue
     book.drafts[number] = pair.item(1).as_text() else continue
+  }
+
+  for step in doc.at("uprooted").as_list() else json.no_items {
+    book.uprooted.push(step.as_text() else continue)
   }
 
   for entry in doc.at("pressed").as_list() else json.no_items {
@@ -156,9 +162,33 @@ pub fn Notebook.draft(self, number: OrderNumber) -> Fern {
 
 pub fn Notebook.plant(edit self, fern: Fern) {
   claim recipe.describes(@greenhouse, fern)
-  claim identical(self, Notebook { ..old self, greenhouse: @greenhouse })
+  claim identical(self, Notebook { ..old self, greenhouse: @greenhouse, uprooted: @uprooted })
 
-  @greenhouse = recipe.write(fern)
+  // Only the oldest step is ever forgotten, and only once there are a thousand.
+  claim if @greenhouse != old @greenhouse {
+    @uprooted
+      == (old @uprooted)[if (old @uprooted).size < 1000 { 0 } else { 1 }..] + [old @greenhouse]
+  }
+
+  written = recipe.write(fern)
+  if written == @greenhouse { return }
+  if @uprooted.size >= most_steps_back { _ = @uprooted.remove(0) }
+  @uprooted.push(replace(edit @greenhouse, written))
+}
+
+pub fn Notebook.can_go_back(self) -> Bool { not @uprooted.is_empty() }
+
+// Takes back the latest change to the greenhouse, whichever tab or visit made it.
+pub fn Notebook.go_back(edit self) {
+  claim if old @can_go_back() {
+    @uprooted + [@greenhouse] == old @uprooted
+  } else {
+    identical(self, old self)
+  }
+
+  claim identical(self, Notebook { ..old self, greenhouse: @greenhouse, uprooted: @uprooted })
+
+  @greenhouse = @uprooted.pop() else return
 }
 
 pub fn Notebook.greenhouse_fern(self) -> Fern {

@@ -65,6 +65,21 @@ test "entries that were saved twice are shown and counted once" {
   ]
 }
 
+test "the greenhouse goes back a thousand changes, and planting the same fern again isn't one" {
+  var book = Notebook {}
+  for step in 0..1001 {
+    for _ in 0..2 { book.plant(fern_of("OAK", unfurlings: step % 13)) }
+  }
+
+  for step in reverse 0..1000 {
+    expect book.can_go_back()
+    book.go_back()
+    expect book.greenhouse_fern() == fern_of("OAK", unfurlings: step % 13)
+  }
+
+  expect not book.can_go_back()
+}
+
 // The first two fill order 1, the third fills order 2, and the rest are near misses.
 table Plant | recipe: Str            | fills: Int {
   reel      | "FERN-4-EEL-REEL"      | 1
@@ -178,6 +193,7 @@ test "a bad list, or a bad row in one, leaves the rest" {
   good = `{"recipe":"OAK-2","day":"2027-01-08"}`
   expect read("\{\"drafts\":7,\"pressed\":[null,7,\{},{good}]}") == Notebook { pressed: [spare] }
   expect read(`{"greenhouse":"OAK-3","pressed":"none"}`) == Notebook { greenhouse: "OAK-3" }
+  expect read(`{"uprooted":["OAK-3",7,"ASH-1"]}`) == Notebook { uprooted: ["OAK-3", "ASH-1"] }
   expect read("\{\"open_order\":1,\"open_order\":1,\"pressed\":[{good}]}")
     == Notebook { pressed: [spare] }
 }

@@ -18,6 +18,8 @@ pub fn keep_draft(number: OrderNumber, fern: Fern) {
 
 pub fn plant_in_greenhouse(fern: Fern) { @slot.change(it => it.plant(fern)) }
 
+pub fn go_back_in_greenhouse() { @slot.change(it => it.go_back()) }
+
 // Returns none if the fern doesn't fill the order.
 pub fn fill(number: OrderNumber, fern: Fern) -> Specimen? {
   day = today()
