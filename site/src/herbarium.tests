@@ -71,6 +71,17 @@ test "a saved fern that doesn't fill its order earns no stamp, and is kept as a 
   expect names(tab) == ["Fernopteris eelifolia var. reelata"]
 }
 
+test "a specimen with no date gets none from being discarded and brought back" {
+  tab = open_with_notebook(`{"pressed": [{"recipe": "OAK-2"}, {"recipe": "ASH-2"}]}`)
+  for control in ["Herbarium", "Oakopteris simplex", "Discard", "Undo", "Oakopteris simplex"] {
+    tab.click(control)
+  }
+
+  expect tab.texts(css("dialog li"))[2] == "Grown for pleasure"
+  tab.click("Close")
+  expect names(tab) == ["Ashopteris simplex", "Oakopteris simplex"]
+}
+
 const pinned: Str = embed "golden/orders.txt"
 
 // The page runs as JavaScript, so this also shows that it judges the orders as the other tests do.
