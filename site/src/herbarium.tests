@@ -1,6 +1,7 @@
 import test_tabs { BrowserTab, css, open_tab }
 
 import ./helpers { open_with_notebook }
+import ./notebook
 
 with test_tabs
 
@@ -80,6 +81,30 @@ test "a specimen with no date gets none from being discarded and brought back" {
   expect tab.texts(css("dialog li"))[2] == "Grown for pleasure"
   tab.click("Close")
   expect names(tab) == ["Ashopteris simplex", "Oakopteris simplex"]
+}
+
+fn saved_specimens(tab: BrowserTab) -> List<Specimen>? {
+  notebook.read(try tab.stored(:local, "notebook"))?.specimens()
+}
+
+test "whichever specimen is discarded, Undo leaves the herbarium as it was" {
+  set_time_limit(120s)
+  entries = [
+    `{"recipe": "OAK-2", "day": "2026-12-30"}`,
+    `{"recipe": "ASH-2"}`,
+    `{"recipe": "FERN-4-EEL-REEL", "order_number": 1, "day": "2026-12-31"}`,
+    `{"recipe": "FIR-2", "order_number": 2, "day": "2026-12-31"}`,
+    `{"recipe": "ELM-2", "day": "2027-01-01"}`,
+    `{"recipe": "YEW-2", "day": "2027-01-02"}`,
+    `{"recipe": "ELM-2", "day": "2027-01-03"}`,
+  ]
+  tab = open_with_notebook("\{\"pressed\": [{entries.join(",")}]}")
+  before = try saved_specimens(tab)
+  discarded = before[each(0, 1, 2, 4, 5)]
+  for control in ["Herbarium", discarded.name(), "Discard"] { tab.click(control) }
+  expect saved_specimens(tab) == before.filter(it => it != discarded)
+  tab.click("Undo")
+  expect saved_specimens(tab) == before
 }
 
 const pinned: Str = embed "golden/orders.txt"
