@@ -69,7 +69,7 @@ And for every notebook, whatever was saved in it (notebook.stet):
   pleasure, reads back as the fern that was grown, with its order and day.
 - A fern that has been pressed stays until it's discarded. Pressing changes only that order's
   specimen, or in the greenhouse that same fern's. Discarding removes only that fern's specimen, and
-  never one that fills an order.
+  never one that fills an order. Undoing that adds at most the discarded specimen, with its own date.
 - The herbarium lists only what's saved. It has one specimen for each filled order and one for each
   other fern, with the latest pressing first.
 - A notebook's JSON reads back as the same notebook.
@@ -86,6 +86,8 @@ order asks is only tested.
   finish unless they all get made.
 - That the controls call the proved functions, that each wish is worded as it's judged, that the page
   shows the right figures, and that a share is never shown on the wrong side of a limit.
+- That Undo puts a specimen back where it was. If other specimens have moved since, it may be a
+  place or so out.
 - What's recovered from a damaged notebook, and that two tabs keep each other's work. A browser has no
   lock on its storage, so if two tabs save within a few milliseconds, one change may be lost.
 - That a fern laid out in full detail has just the leaves and buds that are counted, and that the

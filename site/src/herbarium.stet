@@ -55,9 +55,9 @@ pub view Herbarium() {
 action discard(pressed: Specimen) {
   overlap if running
 
-  saved.discard(pressed.fern)
+  discarded = saved.discard(pressed.fern) else return
   if await toasts.show_with_button("The specimen was discarded.", "Undo") {
-    _ = saved.keep(pressed.fern, pressed.day)
+    saved.put_back(discarded)
   }
 }
 

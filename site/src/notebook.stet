@@ -49,6 +49,14 @@ spec fn Entry.is_spare(self, fern: Fern) -> Bool {
   recipe.describes(@recipe, fern) and @specimen()?.order_number is none
 }
 
+// The same test as `is_spare`, for a fern whose recipe has been written out.
+fn Entry.is_spare_of(self, written: Str) -> Bool {
+  @recipe == written and @specimen()?.order_number is none
+}
+
+// A specimen that was thrown out, and how many of the remaining entries were before it.
+pub type Discarded { entry: Entry, place: Size }
+
 // Other files can't write these fields, so every change goes through a method here.
 pub type Notebook {
   pub readonly open_order: OrderNumber = 1,
@@ -259,7 +267,9 @@ pub fn Notebook.keep(edit self, fern: Fern, day: Date) {
   @pressed.push(Entry { recipe: recipe.write(fern), order_number: none, day })
 }
 
-pub fn Notebook.discard(edit self, fern: Fern) {
+// Returns what `put_back` needs, or none if there was no such specimen.
+pub fn Notebook.discard(edit self, fern: Fern) -> ignorable Discarded? {
+  claim result?.entry == (old @pressed).last_where(entry => entry.is_spare(fern))
   claim @pressed == (old @pressed).filter(entry => not entry.is_spare(fern))
   claim identical(self, Notebook { ..old self, pressed: @pressed })
 
@@ -282,7 +292,24 @@ pub fn Notebook.discard(edit self, fern: Fern) {
     }
   }
 
-  @pressed.retain(entry => entry.recipe != written or entry.specimen()?.order_number is not none)
+  newest = try @pressed.find_last_where(entry => entry.is_spare_of(written))
+  place = @pressed[..newest].count(entry => not entry.is_spare_of(written))
+  discarded = Discarded { entry: @pressed[newest], place }
+  @pressed.retain(entry => not entry.is_spare_of(written))
+  discarded
+}
+
+// Undoes a discard. If the same fern has been pressed again since, that pressing stands.
+pub fn Notebook.put_back(edit self, discarded: Discarded) {
+  claim @pressed.any(entry => entry == discarded.entry or entry.is_spare_of(discarded.entry.recipe))
+  claim @pressed == old @pressed or any place in 0..@pressed.size {
+    @pressed == (old @pressed)[..place] + [discarded.entry] + (old @pressed)[place..]
+  }
+
+  claim identical(self, Notebook { ..old self, pressed: @pressed })
+
+  if @pressed.any(entry => entry.is_spare_of(discarded.entry.recipe)) { return }
+  @pressed.insert(min(discarded.place, @pressed.size), discarded.entry)
 }
 
 // The first order after this one that's still unfilled, going round to the start if need be.

@@ -35,6 +35,23 @@ test "discarding a fern leaves the same fern's order filled" {
   expect book.specimens().map(it => it.order_number) == [1]
 }
 
+test "undoing a discard leaves a later pressing of the same fern as it is" {
+  var book = Notebook { pressed: [Entry { recipe: "OAK-4", order_number: none, day: none }] }
+  discarded = try book.discard(fern_of("OAK"))
+  book.keep(fern_of("OAK"), day)
+  book.put_back(discarded)
+  expect book.pressed == [Entry { recipe: "OAK-4", order_number: none, day }]
+}
+
+test "two discards can both be undone, whichever comes back first" {
+  var book = Notebook {}
+  for seed in ["OAK", "ASH"] { book.keep(fern_of(seed), day) }
+  before = book.specimens()
+  discards = [try book.discard(fern_of("ASH")), try book.discard(fern_of("OAK"))]
+  for i in each([0, 1], [1, 0]) { book.put_back(discards[i]) }
+  expect book.specimens() == before
+}
+
 test "a saved entry only fills its order if its fern does" {
   // These have another seed, a missed wish, another age, a word too many, and no fern at all.
   written = each("OAK-2", "FERN-4-EEL-REED", "FERN-5-EEL-REEL", "FERN-4-EEL-REEL-OAK", "")

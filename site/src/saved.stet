@@ -3,7 +3,7 @@ import storage
 import time { Date }
 
 import ./fern { Fern }
-import ./notebook { Notebook }
+import ./notebook { Discarded, Notebook }
 import ./postbag { OrderNumber }
 import ./specimen { Specimen }
 
@@ -27,12 +27,14 @@ pub fn fill(number: OrderNumber, fern: Fern) -> Specimen? {
   if is_filled { Specimen { fern, order_number: number, day } } else { none }
 }
 
-pub fn keep(fern: Fern, pressed_on: Date? = none) -> Specimen {
-  day = pressed_on else today()
+pub fn keep(fern: Fern) -> Specimen {
+  day = today()
   @slot.change(it => it.keep(fern, day))
   Specimen { fern, day }
 }
 
-pub fn discard(fern: Fern) { @slot.change(it => it.discard(fern)) }
+pub fn discard(fern: Fern) -> Discarded? { @slot.change(it => it.discard(fern)) }
+
+pub fn put_back(discarded: Discarded) { @slot.change(it => it.put_back(discarded)) }
 
 fn today() -> Date { time.date(Clock.now() + 1m * Window.utc_offset_minutes()) }
