@@ -1,6 +1,7 @@
 import test_tabs { css, open_blank_tab, open_tab }
 
 import ./helpers { open_with_notebook }
+import ./notebook
 
 with test_tabs
 
@@ -48,6 +49,14 @@ test "text that's no notebook at all is set aside before it's written over" {
   tab = open_with_notebook(`{"pressed":[{"recipe":"OAK-2",`)
   tab.click("RILL")
   expect tab.stored(:local, "notebook.unread") == `{"pressed":[{"recipe":"OAK-2",`
+}
+
+// A test can't kill the browser. Of the areas for text, only `:unsent` outlasts that.
+test "a pressed fern is saved where it outlasts a crash" {
+  tab = open_tab("/")
+  tab.click("REEL")
+  tab.click("Press this fern")
+  expect notebook.read(tab.stored(:unsent, "notebook") else "")?.has_filled(1) == true
 }
 
 test "the game can still be played when nothing can be saved" {
