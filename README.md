@@ -39,7 +39,10 @@ The brief in SPEC.md leaves these open, so they were decided here.
 - If an order is filled again with another fern, the earlier one stays, as grown for pleasure.
 - A bad field in the saved notebook costs only itself: a specimen with a bad date loses its date, and
   the rest is kept. Text that isn't a JSON object is set aside as "notebook.unread" at the next save,
-  and the game starts afresh.
+  and the game starts afresh, or from an earlier release's notebook if there is one.
+- The notebook is kept in Stet's `:unsent` area, which outlasts a crash. One that an earlier release
+  left in `:local` is carried on, and never changed. So after a rollback, players see their notebook
+  as that release left it, and what they add to it there isn't carried forward a second time.
 
 ## What's checked
 

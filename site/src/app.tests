@@ -28,9 +28,7 @@ test "two tabs share one notebook, and neither loses the other's work" {
 }
 
 test "a notebook that can't be read is started afresh" {
-  tab = open_blank_tab()
-  tab.store(:local, "notebook", `{"open_order": 900}`)
-  tab.visit("/")
+  tab = open_with_notebook(`{"open_order": 900}`)
   expect tab.is_visible("Order 1 of 100")
 }
 
@@ -42,13 +40,13 @@ test "one bad field doesn't cost the herbarium" {
   tab.reload()
   tab.click("Herbarium")
   expect tab.texts(css(".herbarium li")) == ["Oakopteris simplex"]
-  expect tab.stored(:local, "notebook.replaced") == damaged
+  expect tab.stored(:unsent, "notebook.replaced") == damaged
 }
 
 test "text that's no notebook at all is set aside before it's written over" {
   tab = open_with_notebook(`{"pressed":[{"recipe":"OAK-2",`)
   tab.click("RILL")
-  expect tab.stored(:local, "notebook.unread") == `{"pressed":[{"recipe":"OAK-2",`
+  expect tab.stored(:unsent, "notebook.unread") == `{"pressed":[{"recipe":"OAK-2",`
 }
 
 // A test can't kill the browser. Of the areas for text, only `:unsent` outlasts that.
@@ -57,6 +55,20 @@ test "a pressed fern is saved where it outlasts a crash" {
   tab.click("REEL")
   tab.click("Press this fern")
   expect notebook.read(tab.stored(:unsent, "notebook") else "")?.has_filled(1) == true
+}
+
+test "a notebook from an earlier release is carried on, and its own text is left alone" {
+  earlier = `{"open_order":2,"pressed":[{"recipe":"OAK-2","day":"2027-01-08"}]}`
+  tab = open_blank_tab()
+  tab.store(:local, "notebook", earlier)
+  tab.visit("/")
+  tab.click("Next order")
+  tab.reload()
+  expect tab.is_visible("Order 3 of 100")
+  for control in ["Herbarium", "Oakopteris simplex", "Discard"] { tab.click(control) }
+  tab.reload()
+  tab.click("Herbarium")
+  expect tab.count(css(".herbarium li")) == 0 and tab.stored(:local, "notebook") == earlier
 }
 
 test "the game can still be played when nothing can be saved" {

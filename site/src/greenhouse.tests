@@ -1,12 +1,12 @@
-import test_tabs { BrowserTab, css, open_blank_tab, open_tab, role }
+import test_tabs { BrowserTab, css, open_tab, role }
+
+import ./helpers { open_with_notebook }
 
 with test_tabs
 
 fn open_greenhouse(recipe: Str) -> BrowserTab {
-  tab = open_blank_tab()
+  tab = open_with_notebook("\{\"greenhouse\": \"{recipe}\"}")
   tab.set_reduced_motion(true)
-  tab.store(:local, "notebook", "\{\"greenhouse\": \"{recipe}\"}")
-  tab.visit("/")
   tab.click("Greenhouse")
   tab
 }

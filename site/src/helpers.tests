@@ -1,4 +1,4 @@
-import test_tabs { BrowserTab, open_blank_tab }
+import test_tabs { BrowserTab, open_tab }
 
 import ./fern { Allowance, Fern, Unfurlings }
 import ./words
@@ -23,9 +23,9 @@ pub fn fern_from(seed: u8, picks: [u8], unfurlings: Unfurlings) -> Fern {
 
 // Opens the page in a browser that has this text saved as its notebook.
 pub fn open_with_notebook(text: Str) -> BrowserTab {
-  tab = open_blank_tab()
-  tab.store(:local, "notebook", text)
-  tab.visit("/")
+  tab = open_tab("/")
+  tab.store(:unsent, "notebook", text)
+  tab.reload()
   tab
 }
 

@@ -84,7 +84,7 @@ test "a specimen with no date gets none from being discarded and brought back" {
 }
 
 fn saved_specimens(tab: BrowserTab) -> List<Specimen>? {
-  notebook.read(try tab.stored(:local, "notebook"))?.specimens()
+  notebook.read(try tab.stored(:unsent, "notebook"))?.specimens()
 }
 
 test "whichever specimen is discarded, Undo leaves the herbarium as it was" {

@@ -7,7 +7,10 @@ import ./notebook { Discarded, Notebook }
 import ./postbag { OrderNumber }
 import ./specimen { Specimen }
 
-live slot = storage.slot("notebook", Notebook(), from_text: notebook.read)
+// Earlier releases kept the notebook in `:local`, where a crash can take the last minute's work.
+// That one stands in until something is saved, and is never written.
+live earlier = storage.slot("notebook", Notebook(), from_text: notebook.read)
+live slot = storage.slot("notebook", @earlier.value, from_text: notebook.read, area: :unsent)
 pub live book: Notebook = @slot.value
 
 pub fn open_order(number: OrderNumber) { @slot.change(it => it.turn_to(number)) }

@@ -13,7 +13,7 @@ test "a link shows a friend the same specimen, which they can plant" {
   friend = open_tab("/?{query else ""}", browser: "friend")
   expect friend.texts(css("dialog li"))
     == ["FERN, with EEL and REEL", "43 leaves after 4 unfurlings", "Grown for pleasure"]
-  expect friend.stored(:local, "notebook") is none
+  expect friend.stored(:unsent, "notebook") is none
   friend.click("Plant it in my greenhouse")
   friend.reload()
   friend.click("Greenhouse")
