@@ -26,6 +26,12 @@ test "a damaged link is explained, and the game goes on" {
   expect tab.count(css("dialog")) == 0 and tab.is_visible("Order 1 of 100")
 }
 
+test "a specimen's leaf counts show on a phone that's held sideways" {
+  tab = open_tab("/?fern=FERN-4-EEL-REEL")
+  tab.resize(844, 320)
+  expect tab.bounding_box(css("dialog .tally")).height >= 60.0
+}
+
 test "a specimen is saved as a picture" {
   tab = open_tab("/?fern=OAK-3-OTTER")
   tab.click("Save picture")
