@@ -32,6 +32,22 @@ test "a specimen's leaf counts show on a phone that's held sideways" {
   expect tab.bounding_box(css("dialog .tally")).height >= 60.0
 }
 
+test "at any size of window, every part of a specimen's notes has room for its first row" {
+  set_time_limit(120s)
+  tab = open_tab("/?fern=QUARTZ-6-QUIVER-ZEPHYR-UPLAND-ACORN-INDIGO-YEAST-EGRET-NEWT")
+  for width in [320, 736, 737, 1280] {
+    for height in [280, 400, 620, 1000] {
+      tab.resize(width, height)
+      for part in ["header", "ul", ".tally", ".actions"] {
+        room = tab.bounding_box(css("dialog .notes > {part}"))
+        first =
+          tab.bounding_boxes(css("dialog .notes > {part} :is(h2, li, td, button:not(th *))"))[0]
+        expect first.y + first.height <= room.y + room.height + 1.0
+      }
+    }
+  }
+}
+
 test "a specimen is saved as a picture" {
   tab = open_tab("/?fern=OAK-3-OTTER")
   tab.click("Save picture")
