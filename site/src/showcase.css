@@ -31,6 +31,8 @@ header { display: flex; align-items: start; justify-content: space-between; gap:
 h2 { margin: 0; font-size: 1.5rem; font-style: italic; font-weight: 400; line-height: 1.15; }
 ul { margin: 0; padding: 0; color: var(--faded); list-style: none; }
 li { margin: 0; }
+/* The tally scrolls to keep the buttons in view, until it's this short. Then the notes scroll too. */
+.notes > :global(.tally) { min-height: 6rem; }
 .actions { display: grid; gap: 0.5rem; margin-top: auto; }
 .pair { display: grid; grid-template-columns: 1fr 1fr; gap: 0.5rem; }
 
