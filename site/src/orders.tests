@@ -1,4 +1,4 @@
-import test_tabs { BrowserTab, css, open_tab }
+import test_tabs { BrowserTab, css, open_tab, role }
 
 import ./helpers { open_with_notebook }
 
@@ -92,4 +92,20 @@ test "on a phone, the page fits and the wish that's missed stays in view" {
   expect not tab.overflows_horizontally(css("dialog"))
   tab.click("On to order 2")
   expect tab.is_focused(css("#order-title")) and tab.bounding_box(css("#order-title")).y >= 0.0
+}
+
+fn is_focus_behind_reminder(tab: BrowserTab) -> Bool {
+  tab.bounding_box(css(":focus")).overlaps(tab.bounding_box(css(".reminder")))
+}
+
+test "in a small window, tabbing to a control brings it out from behind the reminder" {
+  tab = open_tab("/")
+  tab.set_reduced_motion(true)
+  tab.resize(640, 400)
+  for _ in 0..12 {
+    if not tab.is_focused(role(:button, "Unfurl again")) { tab.press("tab") }
+  }
+
+  expect tab.is_focused(role(:button, "Unfurl again"))
+  expect not is_focus_behind_reminder(tab)
 }
