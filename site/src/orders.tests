@@ -109,3 +109,18 @@ test "in a small window, tabbing to a control brings it out from behind the remi
   expect tab.is_focused(role(:button, "Unfurl again"))
   expect not is_focus_behind_reminder(tab)
 }
+
+test "in any window that has the reminder, no control is behind it when it gets the focus" {
+  set_time_limit(120s)
+  (width, height) = each((320, 560), (640, 400), (1000, 480))
+  tab = open_tab("/")
+  tab.set_reduced_motion(true)
+  tab.resize(width, height)
+  tab.focus("Next order")
+  while not tab.is_focused("Count") {
+    tab.press("tab")
+
+    // The drawing may be taller than the window, so it's enough that some of it shows.
+    expect tab.is_focused(css(".drawing canvas")) or not is_focus_behind_reminder(tab)
+  }
+}
