@@ -74,6 +74,11 @@ body { background: #17271f; }
 
 .press { min-height: 2.6rem; font-size: 1.05rem; }
 
+/* A control that gets the focus is scrolled clear of an order's reminder. */
+@media (max-width: 66rem) {
+  html { scroll-padding-bottom: 5rem; }
+}
+
 @media (max-width: 44rem) {
   .desk { padding: 0 0.6rem 0.6rem; }
   .masthead { justify-content: center; padding: 0.6rem 0; }
