@@ -155,7 +155,7 @@ pub fn Notebook.keep_draft(edit self, number: OrderNumber, fern: Fern) {
 pub fn Notebook.draft(self, number: OrderNumber) -> Fern {
   spec source = order_numbered(number).source
   claim result.seed == source.seed and result.unfurlings == source.unfurlings
-  claim result.words.size <= source.allowance
+  claim result.allowance == source.allowance and result.words.size <= source.allowance
 
   // The words that were kept come back, unless there were more than the order allows.
   claim every fern: Fern {
@@ -200,6 +200,7 @@ pub fn Notebook.go_back(edit self) {
 }
 
 pub fn Notebook.greenhouse_fern(self) -> Fern {
+  claim result.allowance == most_words
   claim every fern: Fern {
     if recipe.describes(@greenhouse, fern) { result.is_like(fern) }
   }
