@@ -21,6 +21,19 @@ It's written in Stet, whose pages are experimental, and it has only been tried i
     stet prove
     stet release        # writes the site to site/dist
 
+## Open questions
+
+- **Is it the same fern if its words were chosen in another order?** It has the same leaves, but it
+  gets another name and recipe, and so a specimen of its own. Sorting the words would rename
+  specimens that are already pressed.
+- **Should each tab have its own open order?** Turning to another order turns every tab to it, since
+  that's saved in the notebook. No words are lost, but two orders can't be seen side by side.
+- **Should players be told when their notebook can't be read?** It's set aside without a word, and
+  only a browser's developer tools can get it back. The page itself never writes such text.
+- **Does it matter that two tabs which save at the same instant can lose one change?** A browser has
+  no lock on its storage. In Chromium it happened with clicks 20 ms apart, and not at 100 ms. A record
+  for each specimen and draft would prevent it, but the notebook's claims would need redoing.
+
 ## The rules
 
 The brief in SPEC.md leaves these open, so they were decided here.
@@ -59,22 +72,24 @@ The brief in SPEC.md leaves these open, so they were decided here.
   (wish.stet, order.stet).
 - Every order is filled by the fern that it was derived from (order.stet).
 - A fern's recipe, which is what's saved or put in a link, reads back with the same seed, unfurlings
-  and words, and no different fern has that recipe (recipe.stet).
+  and words. Two ferns have one recipe just when those are the same, with the words in the same
+  order (recipe.stet).
 
 And for every notebook, whatever was saved in it (notebook.stet):
 
-- A draft has its order's seed and unfurlings, and no more than its allowance of words. Drafts and
-  the greenhouse's fern come back with the words that were kept, and keeping one changes nothing else.
+- A draft has its order's seed, unfurlings and allowance. Drafts and the greenhouse's fern come back
+  with the words that were kept, and keeping one changes no other draft and no specimen.
 - Whatever replaces the greenhouse's fern keeps it to go back to, for the latest thousand changes.
 - An order counts as filled just when a fern that's saved for it does fill it, and no change to the
   notebook makes it unfilled again. The next order that's offered is an unfilled one, if any is left.
 - Pressing for an order succeeds just when the fern fills it. What's pressed, for an order or for
   pleasure, reads back as the fern that was grown, with its order and day.
-- A fern that has been pressed stays until it's discarded. Pressing changes only that order's
-  specimen, or in the greenhouse that same fern's. Discarding removes only that fern's specimen, and
-  never one that fills an order. Undoing that adds at most the discarded specimen, with its own date.
+- A fern that has been pressed stays in the notebook until it's discarded. Pressing changes only that
+  order's specimen, or in the greenhouse that same fern's.
+- Discarding removes only that fern's specimen, and never one that fills an order. Undo brings it back
+  with its own date, unless the fern has been pressed again, and removes nothing.
 - The herbarium lists only what's saved. It has one specimen for each filled order and one for each
-  other fern, with the latest pressing first.
+  other fern, and it begins with the last one in the notebook.
 - A notebook's JSON reads back as the same notebook.
 
 **Where the proofs stop.** They're about these functions' answers, and assume that memory doesn't run
@@ -89,14 +104,15 @@ order asks is only tested.
   finish unless they all get made.
 - That the controls call the proved functions, that each wish is worded as it's judged, that the page
   shows the right figures, and that a share is never shown on the wrong side of a limit.
-- That Undo puts a specimen back where it was. If other specimens have moved since, it may be a
-  place or so out.
-- What's recovered from a damaged notebook, and that two tabs keep each other's work. A browser has no
-  lock on its storage, so if two tabs save within a few milliseconds, one change may be lost.
+- That the rest of the herbarium runs from newest to oldest, and that Undo puts a specimen back where
+  it was. If others have been discarded or pressed again since, it may be a place or so out.
+- What's recovered from a damaged notebook, that an earlier release's is carried on, and that two tabs
+  keep each other's work. That a save outlasts a crash has only been tried by hand.
 - That a fern laid out in full detail has just the leaves and buds that are counted, and that the
   letters spelled out below it are right, up to four unfurlings. Of the painting itself, the tests
   read only a few pixels.
-- Reloading, links, pictures, gestures, and the layout on a phone.
+- Reloading, links, pictures, gestures, the layout on a phone, and that the reminder hides no
+  control that has the focus.
 
 **Checked at run time:** the sums and indexes outside counting and judging that the prover didn't
 settle, as in the drawing and the labels. `stet check -v` lists them.
