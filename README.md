@@ -6,7 +6,8 @@ word end as leaves.
 
 - **Orders.** A hundred orders ask for particular leaves, such as at least 90% L and no D. Pick a
   letter, or tap its leaf, and choose one of its six words. Once every wish is met, press the fern.
-  If you're stuck, a hint gives away a word.
+  If you're stuck, the word finder lists the words that hold a letter, and hints lead on from the
+  words that you have.
 - **Greenhouse.** Grow any seed from the list, with up to 8 words and 12 unfurlings. Go back takes back
   the latest change, even one from a link, another tab or an earlier visit.
 - **Herbarium.** Pressed specimens are kept in this browser. Each can be saved as a picture, or sent
@@ -21,22 +22,9 @@ It's written in Stet, whose pages are experimental, and it has only been tried i
     stet prove
     stet release        # writes the site to site/dist
 
-## Open questions
-
-- **Is it the same fern if its words were chosen in another order?** It has the same leaves, but it
-  gets another name and recipe, and so a specimen of its own. Sorting the words would rename
-  specimens that are already pressed.
-- **Should each tab have its own open order?** Turning to another order turns every tab to it, since
-  that's saved in the notebook. No words are lost, but two orders can't be seen side by side.
-- **Should players be told when their notebook can't be read?** It's set aside without a word, and
-  only a browser's developer tools can get it back. The page itself never writes such text.
-- **Does it matter that two tabs which save at the same instant can lose one change?** A browser has
-  no lock on its storage. In Chromium it happened with clicks 20 ms apart, and not at 100 ms. A record
-  for each specimen and draft would prevent it, but the notebook's claims would need redoing.
-
 ## The rules
 
-The brief in SPEC.md leaves these open, so they were decided here.
+The brief in SPEC.md leaves these open, so they were decided here or in a ticket.
 
 - A letter that has a word is never a leaf. After the last unfurling it's a curled **bud**, and buds
   don't count toward any share. So one way to have no D leaves is to give D a word.
@@ -50,12 +38,47 @@ The brief in SPEC.md leaves these open, so they were decided here.
 - A saved specimen counts for its order only if its fern does fill it. Otherwise it's shown as grown
   for pleasure. The herbarium shows one specimen for each order, and one for each other fern.
 - If an order is filled again with another fern, the earlier one stays, as grown for pleasure.
+- The same words in another sequence make another specimen, with its own name and recipe.
+- All tabs share the open order, so turning to another order turns every tab.
 - A bad field in the saved notebook costs only itself: a specimen with a bad date loses its date, and
-  the rest is kept. Text that isn't a JSON object is set aside as "notebook.unread" at the next save,
-  and the game starts afresh, or from an earlier release's notebook if there is one.
+  the rest is kept. Text that isn't a JSON object is silently set aside as "notebook.unread" at the
+  next save, and the game starts afresh, or from an earlier release's notebook if there is one.
 - The notebook is kept in Stet's `:unsent` area, which outlasts a crash. One that an earlier release
   left in `:local` is carried on, and never changed. So after a rollback, players see their notebook
   as that release left it, and what they add to it there isn't carried forward a second time.
+
+### The word finder
+
+- It's in orders and the greenhouse, and costs no hint. A letter in a wish opens it at that letter.
+- It lists every word that holds the letter after its first. Words whose first letter is in the fern,
+  as the tiles show it, come first. In each group, more copies lead, and then it's alphabetical.
+- Choosing a word there is the same as choosing it under its first letter, allowance included.
+- It takes the place of a letter's six words, which come back when a leaf is tapped or the order turns.
+
+### Hints
+
+- A **change** gives a letter a word, swaps its word or takes one back, within the allowance. Hints
+  lead to whichever fern that fills the order is the fewest changes away, even one that keeps a word
+  whose letter never sprouts.
+- Three askings tell how many changes are left, which letter to look at, and the change to make. None
+  is offered after the third, or while the fern fills the order. A hint never changes the fern.
+- The change that's named leaves one fewer to make. If several would, it's a taking back, or else a
+  word whose letter is in the fern, and of those the first word alphabetically.
+- What was told stays until that order's words change. Then it clears, even if they're changed back.
+- Each asking adds one to its order's count, at once, even if the words change before the hint comes.
+  All tabs share the count, and it never goes down.
+- A specimen that fills an order says what the count was when it was pressed. Pressing the same fern
+  again gives it that day's date and count. Specimens from before hints were counted, those shown as
+  grown for pleasure and those from links say nothing about hints.
+- A damaged hint is cleared. A damaged count starts again from the most that the notebook still
+  shows, in that order's hint or on its specimen, or else from 0.
+
+### Limits
+
+- Two tabs that save at the same instant may lose one change, since a browser has no lock on its
+  storage. In Chromium it happened with clicks 20 ms apart, and not at 100 ms.
+- A release from before hints were counted drops the counts when it saves, whether after a rollback or
+  in a tab that was left open. Its specimens stay, and say nothing about hints.
 
 ## What's checked
 
