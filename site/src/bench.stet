@@ -5,8 +5,8 @@ import ./sheet { Sheet }
 import ./tally { Tally }
 import ./words { Letter }
 
-// The children say what the fern is for.
-pub view Bench(fern: Fern, children: view(), on.change: Fern) {
+// The children say what the fern is for. The word finder is open while a letter is `sought`.
+pub view Bench(fern: Fern, edit sought: Letter?, children: view(), on.change: Fern) {
   var letter: Letter = first_letter(fern)
 
   task follow_seed {
@@ -23,11 +23,18 @@ pub view Bench(fern: Fern, children: view(), on.change: Fern) {
         "Letters with no word end as leaves. The rest stay curled as buds, which don’t count as leaves."
       </p>
     </div>
-    <Sheet fern={fern} on.pick={@letter = value}/>
+    <Sheet
+      fern={fern}
+      on.pick={
+        @letter = value
+        @sought = none
+      }
+    />
     <div class="panel words">
       <Picker
         fern={fern}
         letter={@letter}
+        sought={edit @sought}
         on.select={@letter = value}
         on.toggle={on.change(fern.toggled(value))}
       />

@@ -58,6 +58,16 @@ test "tapping a leaf picks its letter, but dragging from it doesn't" {
   expect tab.is_visible("D grows into…")
 }
 
+test "tapping a leaf while the finder is open shows that letter's words" {
+  tab = open_grown()
+  tab.click("Word finder")
+  spot = on_d_leaf(tab)
+  tab.point_at(canvas, spot.x, spot.y)
+  tab.pointer_down()
+  tab.pointer_up()
+  expect tab.is_visible("D grows into…")
+}
+
 test "the fern can be magnified and dragged, and is shown whole again when its words change" {
   tab = open_grown()
   box = tab.bounding_box(canvas)

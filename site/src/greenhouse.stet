@@ -9,11 +9,12 @@ import ./saved
 import ./showcase { Showcase }
 import ./specimen { Specimen }
 import ./wild
-import ./words { Word }
+import ./words { Letter, Word }
 
 pub view Greenhouse() {
   live growing = saved.book.greenhouse_fern()
   var pressed: Specimen? = none
+  var sought: Letter? = none
 
   fn plant(next: Fern) {
     if next != @growing { saved.plant_in_greenhouse(next) }
@@ -24,7 +25,7 @@ pub view Greenhouse() {
     plant(wild.fern(4, @growing.unfurlings, edit rng))
   }
 
-  <Bench fern={@growing} on.change={plant(value)}>
+  <Bench fern={@growing} sought={edit @sought} on.change={plant(value)}>
     <section>
       <h2>"The greenhouse"</h2>
       <p>"Nobody is waiting for this one. Use up to {most_words} words, and let it run wild."</p>

@@ -12,13 +12,20 @@ import ./saved
 import ./showcase { Showcase }
 import ./specimen { Specimen }
 import ./wording
-import ./words { Word }
+import ./words { Letter, Word }
 
 pub view Orders() {
   live number: OrderNumber = saved.book.open_order
   live sent = postbag.order_numbered(@number)
   live draft = saved.book.draft(@number)
   var pressed: Specimen? = none
+  var sought: Letter? = none
+
+  task close_finder {
+    restart on @number
+
+    @sought = none
+  }
 
   fn press() { @pressed = saved.fill(@number, @draft) }
 
@@ -31,7 +38,7 @@ pub view Orders() {
     Window.focus("order-title")
   }
 
-  <Bench fern={@draft} on.change={saved.keep_draft(@number, value)}>
+  <Bench fern={@draft} sought={edit @sought} on.change={saved.keep_draft(@number, value)}>
     <Pager number={@number}/>
     <Request number={@number} sent={@sent}/>
     <Wishes sent={@sent} draft={@draft}/>

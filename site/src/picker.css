@@ -40,3 +40,18 @@
   background: #eef3d8;
   box-shadow: inset 0 0 0 1px var(--green);
 }
+
+.ways :global([role="tablist"]) { gap: 1.2rem; margin: -0.4rem 0 0.6rem; box-shadow: inset 0 -1px var(--rule); }
+.ways :global([role="tab"]) { margin: 0; padding-inline: 0; color: var(--faded); font-size: 1.05rem; font-weight: 600; }
+.ways :global([role="tab"]:hover) { background: none; color: var(--green); }
+.ways :global([role="tab"][aria-selected="true"]) { box-shadow: inset 0 -2px var(--green); color: inherit; }
+.way > section { margin-top: 1rem; }
+
+.finds h3 { margin: 0.7rem 0 0.3rem; color: var(--faded); font-size: 0.9rem; font-weight: 600; letter-spacing: 0; }
+/* As with the tiles, what isn't in the fern has no slip of its own. */
+.far .choice:not([aria-pressed="true"]) { border-style: dashed; background: none; }
+.far .choice :global(span) { font-weight: 400; }
+/* A word that can't be chosen now is still worth reading, so it loses its colors and doesn't fade. */
+.finds .choice:disabled { opacity: 1; }
+.finds .choice:disabled :global(span) { color: #857d65 !important; }
+.near .choice:disabled { background: #faf6e8; }
