@@ -7,10 +7,12 @@ import ./collectors
 import ./fern { Fern }
 import ./lettering { Letters }
 import ./order { Order }
+import ./picker
 import ./postbag { OrderNumber }
 import ./saved
 import ./showcase { Showcase }
 import ./specimen { Specimen }
+import ./wish { Wish }
 import ./wording
 import ./words { Letter, Word }
 
@@ -38,16 +40,21 @@ pub view Orders() {
     Window.focus("order-title")
   }
 
+  fn look_for(letter: Letter) {
+    @sought = letter
+    picker.go_to_finder()
+  }
+
   <Bench fern={@draft} sought={edit @sought} on.change={saved.keep_draft(@number, value)}>
     <Pager number={@number}/>
     <Request number={@number} sent={@sent}/>
-    <Wishes sent={@sent} draft={@draft}/>
+    <Wishes sent={@sent} draft={@draft} on.pick={look_for(value)}/>
     <button class="primary press" disabled={not @sent.is_filled_by(@draft)} on.click={press()}>
       "Press this fern"
     </button>
     <Hints sent={@sent} draft={@draft} key={@number}/>
   </Bench>
-  <Reminder sent={@sent} draft={@draft} on.press={press()}/>
+  <Reminder sent={@sent} draft={@draft} on.pick={look_for(value)} on.press={press()}/>
   if @pressed is some(shown) {
     <Showcase specimen={shown} on.close={@pressed = none}>
       if saved.book.next_unfilled(@number) is some(next) {
@@ -100,7 +107,7 @@ view Request(number: OrderNumber, sent: Order) {
   </p>
 }
 
-view Wishes(sent: Order, draft: Fern) {
+view Wishes(sent: Order, draft: Fern, on.pick: Letter) {
   live census = Census.of(draft)
 
   <ul class="wishes" aria-live="polite">
@@ -110,22 +117,40 @@ view Wishes(sent: Order, draft: Fern) {
         <span class="mark" role="img" aria-label={if is_met { "Met" } else { "Not met" }}>
           <Icon name={if is_met { icons.check } else { icons.x }}/>
         </span>
-        <b>{wording.request(asked)}</b>
+        <Wording asked={asked} on.pick={on.pick(value)}/>
         <small>"Yours has {wording.standing(asked, @census)}"</small>
       </li>
     }
   </ul>
 }
 
+view Wording(asked: Wish, on.pick: Letter) {
+  <b>
+    for i, piece in wording.pieces(asked) key i {
+      match piece {
+        :text(text) => "{text}"
+        :letter(letter) => <button
+          class="plain named"
+          data-tip="Find words that hold {letter.capital()}"
+          on.click={on.pick(letter)}
+        >
+          <Letters letters={[letter]}/>
+        </button>
+      }
+    }
+  </b>
+}
+
 // On a small screen the order scrolls out of sight, so the first wish that's missed stays in view.
-view Reminder(sent: Order, draft: Fern, on.press) {
+view Reminder(sent: Order, draft: Fern, on.pick: Letter, on.press) {
   live census = Census.of(draft)
   live missed = sent.wishes.filter(it => not it.is_met_by(@census))
 
   <div class="reminder">
     if @missed.first() is some(asked) {
       <span>
-        <b>{wording.request(asked)}</b> " " <i>"Yours has {wording.standing(asked, @census)}"</i>
+        <Wording asked={asked} on.pick={on.pick(value)}/> " "
+        <i>"Yours has {wording.standing(asked, @census)}"</i>
       </span>
       <span>"{sent.wishes.size - @missed.size} of {sent.wishes.size} met"</span>
     } else {

@@ -47,6 +47,9 @@
 .ways :global([role="tab"][aria-selected="true"]) { box-shadow: inset 0 -2px var(--green); color: inherit; }
 .way > section { margin-top: 1rem; }
 
+#your-words { scroll-margin-top: 1.1rem; }
+/* When the finder's heading is scrolled into view, its first words come too. */
+#finds { outline: none; scroll-margin-bottom: 7rem; }
 .finds h3 { margin: 0.7rem 0 0.3rem; color: var(--faded); font-size: 0.9rem; font-weight: 600; letter-spacing: 0; }
 /* As with the tiles, what isn't in the fern has no slip of its own. */
 .far .choice:not([aria-pressed="true"]) { border-style: dashed; background: none; }

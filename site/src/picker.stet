@@ -20,7 +20,7 @@ pub view Picker(
   on.select: Letter,
   on.toggle: Word,
 ) {
-  <section>
+  <section id="your-words">
     <h2>"Your words " <small>"{fern.words.size} of {fern.allowance}"</small></h2>
     <Chosen fern={fern} on.remove={on.toggle(value)}/>
   </section>
@@ -44,6 +44,13 @@ pub view Picker(
       }
     </tabs.Panel>
   </section>
+}
+
+// The finder may be far down a small screen, or scrolled out of its panel.
+pub fn go_to_finder() {
+  Window.focus("finds")
+  Window.scroll_to("your-words")
+  Window.scroll_into_view("finds")
 }
 
 view Tiles(fern: Fern, picked: Letter, label: Str, on.select: Letter) {
@@ -87,7 +94,7 @@ view Finds(fern: Fern, letter: Letter, on.toggle: Word) {
   live listed = @found.near + @found.far
 
   <section class="finds">
-    <h2 aria-live="polite">
+    <h2 id="finds" tabindex="-1" aria-live="polite">
       match @listed.size {
         0 => "No words hold {letter.capital()} "
         1 => "1 word holds {letter.capital()} "

@@ -40,3 +40,41 @@ test "a letter's six words come back when they're asked for, or the order turns"
   for control in ["Word finder", "Next order"] { tab.click(control) }
   expect tab.is_visible("C grows into…") and found(tab) == []
 }
+
+test "a wish's letter opens the finder, where a word can be chosen to fill the order" {
+  tab = open_tab("/")
+  tab.click(css(".wishes button", text: "L"))
+  listed = found(tab)
+  expect listed.size == 49 and listed[..5] == ["DELL", "RILL", "EEL", "ELDER", "ELM"]
+  expect listed[11..13] == ["REEL", "GULL"] and tab.count(css(".near .choice")) == 12
+  expect listed.has("LILY") and not listed.has("LEAF") and tab.is_disabled("DELL")
+  expect tab.is_focused(css("#finds"))
+  tab.click("REEL")
+  expect chosen(tab) == ["E → EEL", "R → REEL"] and tab.is_enabled("Press this fern")
+}
+
+test "each letter that a wish names can be picked" {
+  tab = open_with_notebook(`{"open_order": 40}`)
+  expect tab.texts(css(".wishes button")) == ["O", "B", "V", "M", "E"]
+  for letter in ["M", "E"] {
+    tab.click(css(".wishes button", text: letter))
+    expect tab.has_text(css("#finds"), "words hold {letter} after")
+  }
+}
+
+test "in any window, a wish's letter brings the finder's first word into view" {
+  set_time_limit(120s)
+  tab = open_tab("/")
+  tab.set_reduced_motion(true)
+  for (width, height) in [(320, 560), (640, 400), (1000, 480), (1280, 600)] {
+    tab.resize(width, height)
+    for wishes in if width < 1280 { [".wishes", ".reminder"] } else { [".wishes", ".wishes"] } {
+      tab.focus("Count")
+      tab.click(css("{wishes} button", text: "L"))
+      first = tab.bounding_box("DELL")
+      bottom = if width < 1280 { tab.bounding_box(css(".reminder")).y } else { F64(height) }
+      expect first.y >= 0.0 and first.y + first.height <= bottom
+      expect not tab.overflows_horizontally(css("html"))
+    }
+  }
+}

@@ -1,6 +1,7 @@
 // How wishes and figures are put into words.
 import ./census { Census }
 import ./wish { Wish }
+import ./words { Letter }
 
 // Collectors' limits are multiples of 5%, and a share that just misses one must never look as if it
 // meets it. So a share is rounded down, and says so if that lands it on a limit.
@@ -12,16 +13,33 @@ pub fn share(count: Int, total: Int) -> Text {
   if tenths % 50 == 0 { "over {tenths / 10}%" } else { "{tenths / 10}.{tenths % 10}%" }
 }
 
-pub fn request(asked: Wish) -> Text {
+// The letters that a wish names are kept apart from the rest of its words, so that they can be
+// picked.
+pub type Piece = text(Text) | letter(Letter)
+
+pub fn pieces(asked: Wish) -> List<Piece> {
   match asked {
-    :share_at_least(letter, percent) => "At least {percent}% {letter.capital()} leaves"
-    :share_between(letter, low, high) => "From {low}% to {high}% {letter.capital()} leaves"
-    :none_of(letter) => "No {letter.capital()} leaves"
-    :exactly(letter, count) => "Exactly {count} {letter.capital()} leaves"
+    :share_at_least(letter, percent) => about("At least {percent}% ", letter)
+    :share_between(letter, low, high) => about("From {low}% to {high}% ", letter)
+    :none_of(letter) => about("No ", letter)
+    :exactly(letter, count) => about("Exactly {count} ", letter)
     :twice_as_many(letter, other) =>
-      "Some {other.capital()} leaves, and at least twice as many {letter.capital()}"
-    :leaves_at_least(count) => "At least {count.with_commas()} leaves in all"
+      about("Some ", other) + [Piece.text(", and at least twice as many "), :letter(letter)]
+    :leaves_at_least(count) => [:text("At least {count.with_commas()} leaves in all")]
   }
+}
+
+fn about(amount: Str, letter: Letter) -> List<Piece> {
+  [:text(amount), :letter(letter), :text(" leaves")]
+}
+
+pub fn request(asked: Wish) -> Text {
+  pieces(asked)
+    .map(piece => match piece {
+      :text(text) => text
+      :letter(letter) => letter.capital()
+    })
+    .join("")
 }
 
 // How a fern stands on the figure that a wish is about.
