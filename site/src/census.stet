@@ -78,7 +78,7 @@ fn count_tips(fern: Fern) -> List<Int> {
 
     proof census_lemmas.counts_are_small(fern, done, counts)
     proof census_lemmas.counts_follow_unfurling(fern, spelled_out(fern, done), counts)
-    counts = Letter.all.map(letter => counts[Int(letter)] + gain(fern.words, counts, letter))
+    counts = unfurl(fern.words, counts)
   }
 
   proof census_lemmas.counts_are_small(fern, fern.unfurlings, counts)
@@ -86,20 +86,38 @@ fn count_tips(fern: Fern) -> List<Int> {
 }
 
 // A word begins with its own letter, so an unfurling keeps every tip and adds the rest of its word.
-fn gain(chosen: [Word], counts: [Int], letter: Letter) -> Int {
+fn unfurl(chosen: [Word], counts: List<Int>) -> List<Int> {
   require counts.size == 26
   proved require chosen.size <= most_words and counts.all(count => 0 <= count <= most_tips)
-  claim result == census_lemmas.gained_by_counts(chosen, counts, letter)
-  claim 0 <= result <= most_words * longest_word * most_tips
-  claim never panics
-
-  var total = 0
-  for done, word in chosen {
-    invariant total == census_lemmas.gained_by_counts(chosen[..done], counts, letter)
-    invariant 0 <= total <= done * longest_word * most_tips
-
-    total += counts[Int(word.initial())] * word.letters[1..].count(it => it == letter)
+  claim result.size == 26 and every letter: Letter {
+    result[Int(letter)]
+      == counts[Int(letter)] + census_lemmas.gained_by_counts(chosen, counts, letter)
   }
 
-  total
+  claim never panics
+
+  var grown = copy counts
+  for done, word in chosen {
+    invariant grown.size == 26 and every letter: Letter {
+      grown[Int(letter)]
+        == counts[Int(letter)] + census_lemmas.gained_by_counts(chosen[..done], counts, letter)
+    }
+
+    invariant grown.all(count => 0 <= count <= (1 + done * longest_word) * most_tips)
+
+    sprouting = counts[Int(word.initial())]
+    spec before = grown
+    for at in 1..word.letters.size {
+      invariant grown.size == 26 and every letter: Letter {
+        grown[Int(letter)]
+          == before[Int(letter)] + sprouting * word.letters[1..at].count(it => it == letter)
+      }
+
+      invariant grown.all(count => 0 <= count <= (at + done * longest_word) * most_tips)
+
+      grown[Int(word.letters[at])] += sprouting
+    }
+  }
+
+  grown
 }
