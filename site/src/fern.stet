@@ -35,6 +35,11 @@ pub spec fn Fern.is_like(self, other: Fern) -> Bool {
   @seed == other.seed and @unfurlings == other.unfurlings and @words == other.words
 }
 
+// Whether each letter has the same word in both ferns, or none, whichever was chosen first.
+pub spec fn have_same_words(fern: Fern, other: Fern) -> Bool {
+  every letter: Letter { fern.word_for(letter) == other.word_for(letter) }
+}
+
 // Whether every letter but this one has the same word in both ferns, or has none in both.
 pub spec fn agree_except_on(letter: Letter, fern: Fern, other: Fern) -> Bool {
   every rest: Letter {
@@ -149,6 +154,11 @@ pub fn Fern.letters(self) -> List<Letter> {
   var letters = List<Letter>()
   for letter in found { letters.push(letter) }
   letters
+}
+
+// Whether the seed or any of the words has this letter. No other letter can sprout.
+pub fn Fern.spells(self, letter: Letter) -> Bool {
+  @seed.letters.has(letter) or @words.any(word => word.letters.has(letter))
 }
 
 // The same words, growing from another seed.
