@@ -1,5 +1,6 @@
-// How wishes and figures are put into words.
+// How wishes, hints and figures are put into words.
 import ./census { Census }
+import ./hint { Hint }
 import ./wish { Wish }
 import ./words { Letter }
 
@@ -54,4 +55,14 @@ pub fn standing(asked: Wish, census: Census) -> Text {
     }
     :leaves_at_least(_) => census.all_leaves().with_commas()
   }
+}
+
+// What a hint tells at each asking.
+pub fn telling(found: Hint) -> List<Text> {
+  (letter, word) = (found.word.initial().capital(), found.word.spelling())
+  [
+    "{found.changes_left.with_noun("change")} from filling this order.",
+    "Look at the letter {letter}.",
+    if found.is_taking_back { "Take back {word}." } else { "Give {letter} the word {word}." },
+  ]
 }
