@@ -10,6 +10,15 @@ import ./spelling { leaves_of }
 import ./words
 
 const most_steps_back = 1000
+const most_askings = 3
+
+type HintCount = Int where it >= 0
+pub type Askings = Int where 0 <= it <= most_askings
+
+// How often a hint has been asked for since a draft last changed. What it said isn't saved, but
+// worked out again, so nothing that's saved can make it untrue.
+data Told { recipe: Text, askings: Askings }
+Told is Json
 
 pub data Entry { recipe: Text, order_number: OrderNumber?, day: Date? }
 pub Entry is Json
@@ -64,7 +73,16 @@ pub type Notebook {
   greenhouse: Text = "",
   uprooted: List<Text> = [],  // What the greenhouse held before, with the latest last.
   pressed: List<Entry> = [],
+  hint_counts: Map<Int, HintCount> = Map(),
+  told: Map<Int, Told> = Map(),
 }
+  // Only asking changes an order's count of hints, and that never takes it down.
+  claim every method except [ask_for_hint] { @hint_counts == old @hint_counts }
+  claim every method {
+    every number, count in old @hint_counts {
+      @hint_counts.get(number) is some(now) and now >= count
+    }
+  }
   // Whatever replaces the greenhouse's fern, that fern is kept to go back to.
   claim every method except [go_back] {
     if @greenhouse == old @greenhouse {
@@ -129,8 +147,25 @@ fn salvage(text: Str) -> Notebook? {
     })
   }
 
+  for pair in doc.at("told").as_list() else json.no_items {
+    number = order_number_at(pair.item(0)) else continue
+    book.told[number] = Told {
+      recipe: pair.item(1).at("recipe").as_text() else continue,
+      askings: Askings.of(pair.item(1).at("askings").as_int() else continue) else continue,
+    }
+  }
+
+  // If a count is lost, it starts again from the hints that are known to have been given.
+  for number, told in book.told { book.hint_counts[number] = told.askings }
+  for pair in doc.at("hint_counts").as_list() else json.no_items {
+    number = order_number_at(pair.item(0)) else continue
+    book.hint_counts[number] = hint_count_at(pair.item(1)) else continue
+  }
+
   book
 }
+
+fn hint_count_at(node: json.Node) -> HintCount? { HintCount.of(try node.as_int()) }
 
 fn order_number_at(node: json.Node) -> OrderNumber? { OrderNumber.of(try node.as_int()) }
 
@@ -146,9 +181,23 @@ pub fn Notebook.keep_draft(edit self, number: OrderNumber, fern: Fern) {
     other == number or @drafts.get(other) == (old @drafts).get(other)
   }
 
-  claim identical(self, Notebook { ..old self, drafts: @drafts })
+  // What was told about this draft stays just if its words do, and no other order's is touched.
+  claim @told.get(number)
+    == if (old @told).get(number)?.recipe == @drafts.get(number) {
+      (old @told).get(number)
+    } else {
+      none
+    }
 
-  @drafts[number] = recipe.write(fern)
+  claim every other: Int {
+    other == number or @told.get(other) == (old @told).get(other)
+  }
+
+  claim identical(self, Notebook { ..old self, drafts: @drafts, told: @told })
+
+  written = recipe.write(fern)
+  if @told.get(number)?.recipe != written { _ = @told.swap_remove(number) }
+  @drafts[number] = written
 }
 
 // The player's attempt at an order. Whatever was saved, it's grown on the order's own terms.
@@ -166,6 +215,46 @@ pub fn Notebook.draft(self, number: OrderNumber) -> Fern {
 
   saved = recipe.read(@drafts.get(number) else "")
   order_numbered(number).source.with_words(saved?.words else postbag.starting_words(number))
+}
+
+// How many hints have ever been asked for an order.
+pub fn Notebook.hints_asked(self, number: OrderNumber) -> Int { @hint_counts.get(number) else 0 }
+
+// How many of those were about the words that its draft has now.
+pub fn Notebook.askings(self, number: OrderNumber) -> Askings {
+  told = @told.get(number) else return 0
+  if told.recipe == recipe.write(@draft(number)) { told.askings } else { 0 }
+}
+
+pub fn Notebook.offers_hint(self, number: OrderNumber) -> Bool {
+  claim result == (@askings(number) < 3 and not order_numbered(number).asks_for(@draft(number)))
+
+  @askings(number) < most_askings and not order_numbered(number).is_filled_by(@draft(number))
+}
+
+pub fn Notebook.ask_for_hint(edit self, number: OrderNumber) {
+  claim if old @offers_hint(number) {
+    @askings(number) == old @askings(number) + 1
+      and @hints_asked(number) == min(old @hints_asked(number) + 1, Int.max_value())
+  } else {
+    identical(self, old self)
+  }
+
+  claim every other: Int {
+    other == number
+      or (@hint_counts.get(other) == (old @hint_counts).get(other)
+        and @told.get(other) == (old @told).get(other))
+  }
+
+  // A hint never changes a draft, the greenhouse or a specimen.
+  claim identical(self, Notebook { ..old self, hint_counts: @hint_counts, told: @told })
+
+  if not @offers_hint(number) { return }
+  told = Told { recipe: recipe.write(@draft(number)), askings: @askings(number) + 1 }
+
+  // Only a damaged count can be too large to add to, and it mustn't cost the player their hints.
+  if @hints_asked(number).checked_add(1) is some(count) { @hint_counts[number] = count }
+  @told[number] = told
 }
 
 pub fn Notebook.plant(edit self, fern: Fern) {

@@ -216,3 +216,85 @@ test "a bad list, or a bad row in one, leaves the rest" {
 }
 
 expect read(each("", "null", "[]", "7", `{"pressed":[`)) is none
+
+fn Notebook.choose(edit self, number: OrderNumber, spelling: Str) {
+  @keep_draft(number, @draft(number).toggled(words.named(spelling)))
+}
+
+fn Notebook.hints(self, number: OrderNumber) -> (Int, Int) {
+  (@askings(number), @hints_asked(number))
+}
+
+test "three hints are given and counted, and no more until the words change" {
+  var book = Notebook {}
+  for _ in 0..4 { book.ask_for_hint(3) }
+  expect book.hints(3) == (3, 3) and not book.offers_hint(3) and book.hints(2) == (0, 0)
+  book.choose(2, "COCOA")
+  expect book.hints(3) == (3, 3)
+  book.choose(3, "NOON")
+  expect book.hints(3) == (0, 3)
+
+  // What was told doesn't come back with the words.
+  book.choose(3, "NOON")
+  expect book.hints(3) == (0, 3)
+  book.ask_for_hint(3)
+  expect book.hints(3) == (1, 4)
+}
+
+test "a word that there's no room for leaves the hint, and a full order takes no asking" {
+  var book = Notebook {}
+  book.ask_for_hint(1)
+  book.choose(1, "DELL")
+  expect book.hints(1) == (1, 1)
+  book.choose(1, "REEL")
+  book.ask_for_hint(1)
+  expect book.hints(1) == (0, 1) and not book.offers_hint(1)
+}
+
+// Order 3 has had five hints, two of them about NOON, and order 2 has had one.
+data SavedHints {
+  count: Str = "5",
+  recipe: Str = `"XENON-4-NOON"`,
+  askings: Str = "2",
+  draft: Str = `"XENON-4-NOON"`,
+}
+
+fn SavedHints.notebook(self) -> Notebook? {
+  told = "[3,\{\"recipe\":{@recipe},\"askings\":{@askings}}]"
+  other = `[2,{"recipe":"CROCUS-4","askings":1}]`
+  rest = `"greenhouse":"OAK-3","pressed":[{"recipe":"OAK-2"}]`
+  read(
+    "\{\"drafts\":[[3,{@draft}]],\"hint_counts\":[[3,{@count}],[2,1]],\"told\":[{told},{other}],{rest}}"
+  )
+}
+
+expect SavedHints {}.notebook()?.hints(3) == (2, 5)
+
+test "a damaged count or hint costs only itself" {
+  bad = each("-1", "1.5", "true", "null", "[]", `"many"`, "1e999", "99999999999999999999")
+  whole = try SavedHints {}.notebook()
+  for (damaged, left) in [
+    (SavedHints { count: bad }, (2, 2)),
+    (SavedHints { recipe: bad }, (0, 5)),
+    (SavedHints { askings: bad }, (0, 5)),
+    (SavedHints { askings: "4" }, (0, 5)),
+    (SavedHints { count: bad, askings: bad }, (0, 0)),
+  ] {
+    book = try damaged.notebook()
+    expect book.hints(3) == left and book.hints(2) == (1, 1)
+    expect Notebook { ..book, hint_counts: whole.hint_counts, told: whole.told } == whole
+  }
+
+  expect read("\{\"greenhouse\":\"OAK-3\",\"hint_counts\":{bad},\"told\":{bad}}")
+    == Notebook { greenhouse: "OAK-3" }
+}
+
+test "a hint goes with its draft if that's damaged, and the count stays" {
+  expect SavedHints { draft: each("7", `"XENON-4-NOPE"`) }.notebook()?.hints(3) == (0, 5)
+}
+
+test "a count that's too large to add to doesn't stop the hints" {
+  var book = try SavedHints { count: "{Int.max_value()}" }.notebook()
+  book.ask_for_hint(3)
+  expect book.hints(3) == (3, Int.max_value())
+}

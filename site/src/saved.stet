@@ -19,6 +19,8 @@ pub fn keep_draft(number: OrderNumber, fern: Fern) {
   @slot.change(it => it.keep_draft(number, fern))
 }
 
+pub fn ask_for_hint(number: OrderNumber) { @slot.change(it => it.ask_for_hint(number)) }
+
 pub fn plant_in_greenhouse(fern: Fern) { @slot.change(it => it.plant(fern)) }
 
 pub fn go_back_in_greenhouse() { @slot.change(it => it.go_back()) }
