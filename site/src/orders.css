@@ -47,8 +47,6 @@ cite { display: block; margin-top: 0.3rem; color: var(--faded); font-size: 0.9re
 }
 .met .mark { border-color: var(--green); background: var(--green); color: var(--paper); }
 
-.hints { margin-top: -0.4rem; font-size: 0.95rem; text-align: center; }
-
 .stamp {
   display: inline-block;
   padding: 0 0.3rem;
@@ -65,6 +63,9 @@ cite { display: block; margin-top: 0.3rem; color: var(--faded); font-size: 0.9re
 .reminder { display: none; }
 .reminder i { display: block; color: var(--rust); }
 .reminder > :last-child { flex: none; }
+.reminder > :is(span, b):not(:last-child) { flex: 1; }
+.hint { width: 100%; margin: 0.2rem 0 0.3rem; padding-left: 0.5rem; border-left: 3px solid var(--gold); }
+.hint span { display: inline-block; }
 
 @media (max-width: 66rem) {
   .press { display: none; }
@@ -73,9 +74,10 @@ cite { display: block; margin-top: 0.3rem; color: var(--faded); font-size: 0.9re
     bottom: 0;
     z-index: 2;
     display: flex;
+    flex-wrap: wrap;
     align-items: center;
     justify-content: space-between;
-    gap: 1rem;
+    gap: 0 1rem;
     min-height: 3.3rem;
     margin-top: 0.6rem;
     padding: 0.3rem 0.9rem;

@@ -1,6 +1,7 @@
 // The screen where a collector's order is read and filled.
 import icons { Icon }
 
+import ./advice { Advice }
 import ./bench { Bench }
 import ./census { Census }
 import ./collectors
@@ -14,7 +15,7 @@ import ./showcase { Showcase }
 import ./specimen { Specimen }
 import ./wish { Wish }
 import ./wording
-import ./words { Letter, Word }
+import ./words { Letter }
 
 pub view Orders() {
   live number: OrderNumber = saved.book.open_order
@@ -52,7 +53,7 @@ pub view Orders() {
     <button class="primary press" disabled={not @sent.is_filled_by(@draft)} on.click={press()}>
       "Press this fern"
     </button>
-    <Hints sent={@sent} draft={@draft} key={@number}/>
+    <Advice/>
   </Bench>
   <Reminder sent={@sent} draft={@draft} on.pick={look_for(value)} on.press={press()}/>
   if @pressed is some(shown) {
@@ -141,12 +142,16 @@ view Wording(asked: Wish, on.pick: Letter) {
   </b>
 }
 
-// On a small screen the order scrolls out of sight, so the first wish that's missed stays in view.
+// On a small screen the order scrolls out of sight, so the hint and the first wish that's missed
+// stay in view.
 view Reminder(sent: Order, draft: Fern, on.pick: Letter, on.press) {
   live census = Census.of(draft)
   live missed = sent.wishes.filter(it => not it.is_met_by(@census))
 
   <div class="reminder">
+    if not advice.told.is_empty() {
+      <p class="hint">for line in advice.told { <span>{line}</span> " " }</p>
+    }
     if @missed.first() is some(asked) {
       <span>
         <Wording asked={asked} on.pick={on.pick(value)}/> " "
@@ -156,29 +161,6 @@ view Reminder(sent: Order, draft: Fern, on.pick: Letter, on.press) {
     } else {
       <b>"Every wish is met."</b>
       <button class="primary" on.click={on.press()}>"Press it"</button>
-    }
-  </div>
-}
-
-// Each hint gives away a word of the fern that the order was derived from.
-view Hints(sent: Order, draft: Fern) {
-  var told = List<Word>()
-  live untold =
-    sent.source.words.first_where(word => not draft.words.has(word) and not @told.has(word))
-
-  <div class="hints">
-    <p role="status">
-      if not @told.is_empty() { "One fern that would do has " }
-      for i, word in @told key i {
-        if i > 0 {
-          if i + 1 == @told.size { " and " } else { ", " }
-        }
-        <Letters letters={word.letters}/>
-      }
-      if not @told.is_empty() { "." }
-    </p>
-    if @untold is some(word) and not sent.is_filled_by(draft) {
-      <button class="link" on.click={@told.push(word)}>"Ask for a hint"</button>
     }
   </div>
 }

@@ -1,4 +1,4 @@
-import test_tabs { BrowserTab, css, open_tab, role }
+import test_tabs { BrowserTab, css, open_tab, role, wait }
 
 import ./helpers { open_with_notebook }
 
@@ -38,14 +38,6 @@ test "each order keeps its own words, even after a reload" {
   expect chosen(tab) == ["E → EEL", "R → ROOT"]
 }
 
-test "a hint names a word that's missing, and stays with its order" {
-  tab = open_tab("/")
-  tab.click("Ask for a hint")
-  expect tab.texts(css(".hints")) == ["One fern that would do has REEL."]
-  tab.click("Next order")
-  expect tab.texts(css(".hints")) == ["Ask for a hint"]
-}
-
 test "a saved draft can't change an order's terms" {
   tab = open_with_notebook(`{"drafts": [[1, "OAK-9-EEL-REEL-NUT"]]}`)
   expect chosen(tab) == ["E → EEL", "R → REEL"]
@@ -68,12 +60,18 @@ test "a fern can be pressed once it fills the order, and that leads on to the ne
 }
 
 test "following the hints fills a hard order" {
+  set_time_limit(120s)
   tab = open_with_notebook(`{"open_order": 100}`)
   expect tab.is_disabled("Next order")
-  for _ in 0..4 { tab.click("Ask for a hint") }
-  for word in tab.texts(css(".hints .letters")) {
-    tab.click("Letter {word.first_bytes(1)}")
-    tab.click(word)
+
+  // It was derived from four words, but three will do.
+  for _ in 0..3 {
+    for _ in 0..3 { tab.click("Ask for a hint") }
+    wait(100ms)
+    [_, letter, _, _, word] =
+      tab.texts(css(".told p"))[2].words().list() else panic("that doesn't give a word")
+    tab.click("Letter {letter}")
+    tab.click(word.replace(".", ""))
   }
 
   tab.click("Press this fern")
@@ -112,10 +110,12 @@ test "in a small window, tabbing to a control brings it out from behind the remi
 
 test "in any window that has the reminder, no control is behind it when it gets the focus" {
   set_time_limit(120s)
-  (width, height) = each((320, 560), (640, 400), (1000, 480))
+  (width, height, askings) = each((320, 560, 0), (640, 400, 0), (1000, 480, 0), (320, 560, 3))
   tab = open_tab("/")
   tab.set_reduced_motion(true)
   tab.resize(width, height)
+  for _ in 0..askings { tab.click("Ask for a hint") }
+  wait(100ms)
   tab.focus("Next order")
   while not tab.is_focused("Count") {
     tab.press("tab")

@@ -38,12 +38,12 @@ test "the orders are the same as they have always been" {
   ]
 }
 
-// Each line has an order's number, its allowance, the fern that its hints give away, and its
+// Each line has an order's number, its allowance, the fern that it was derived from, and its
 // wishes.
 const pinned: Str = embed "golden/orders.txt"
 
 // The file has what players have been sent. Only change it to follow a new wording of the wishes.
-test "all hundred orders have the terms, hints and wishes that they were first sent with" {
+test "all hundred orders have the terms, ferns and wishes that they were first sent with" {
   set_time_limit(120s)
   expect pinned.lines().size == last_number
   for number in 1..=last_number {

@@ -1,0 +1,58 @@
+// The hints for the order that's open.
+import worker
+
+import ./fern { Fern }
+import ./hint { Hint }
+import ./postbag { OrderNumber }
+import ./saved
+import ./wording
+
+data Solved { draft: Fern, found: Hint? }
+
+// Each order's latest hint, so that it's there at once after a look at another order or room.
+var solved = Map<Int, Solved>()
+
+live number: OrderNumber = saved.book.open_order
+live draft = saved.book.draft(@number)
+live askings = saved.book.askings(@number)
+live is_waiting = @askings > 0 and @solved.get(@number)?.draft != @draft
+
+pub live told: List<Text> = if @is_waiting {
+  ["Looking for the nearest fern…"]
+} else if @solved.get(@number)?.found is some(found) {
+  wording.telling(found)[..@askings]
+} else {
+  []
+}
+
+task solve {
+  run while @is_waiting
+  restart on @number, @draft
+
+  (asked, grown) = (@number, @draft)
+  sent = postbag.order_numbered(asked)
+
+  // The asking has been counted, so if no worker can be loaded, the page does the work itself.
+  @solved[asked] = await worker.run(() => Solved { draft: grown, found: hint.find(sent, grown) })
+    else Solved { draft: grown, found: hint.find(sent, grown) }
+}
+
+// This takes the focus when its button goes.
+pub view Advice() {
+  fn ask() {
+    saved.ask_for_hint(@number)
+    Window.scroll_into_view("hints")
+  }
+
+  <div id="hints" class="hints" role="group" aria-label="Hints" tabindex="-1">
+    <p class="asking">
+      if saved.book.offers_hint(@number) {
+        <button class="link" on.click={ask()}>"Ask for a hint"</button>
+      }
+      <small>"Hints asked: {saved.book.hints_asked(@number).with_commas()}"</small>
+    </p>
+    <div class="told" role="status" aria-atomic="false">
+      for line in @told { <p>{line}</p> }
+    </div>
+  </div>
+}

@@ -1,0 +1,112 @@
+import test_tabs { BrowserTab, css, open_tab, wait }
+
+import ./helpers { open_with_notebook }
+
+with test_tabs
+
+fn open_order(order_number: Int, recipe: Str) -> BrowserTab {
+  drafts = "[[{order_number}, \"{recipe}\"]]"
+  tab = open_with_notebook("\{\"open_order\": {order_number}, \"drafts\": {drafts}}")
+  tab.set_reduced_motion(true)
+  tab
+}
+
+fn ask(tab: BrowserTab, times: Int = 1) {
+  for _ in 0..times { tab.click("Ask for a hint") }
+}
+
+// What has been told, once there has been time to work it out, and then the count.
+fn shown(tab: BrowserTab) -> List<Text> {
+  wait(100ms)
+  tab.texts(css(".told p")) + tab.texts(css(".asking small"))
+}
+
+const about_noon: List<Text> = [
+  "1 change from filling this order.",
+  "Look at the letter O.",
+  "Give O the word ONION.",
+]
+
+test "each asking tells one thing more, which stays until the order's words change" {
+  set_time_limit(120s)
+  tab = open_order(3, "XENON-4-NOON")
+  expect shown(tab) == ["Hints asked: 0"]
+  for times in 1..=3 {
+    ask(tab)
+    expect shown(tab) == about_noon[..times] + ["Hints asked: {times}"]
+  }
+
+  expect not tab.is_visible("Ask for a hint") and tab.is_visible("Your words 1 of 2")
+  tab.click("Next order")
+  expect shown(tab) == ["Hints asked: 0"]
+  tab.click("HAZEL")
+  for control in ["Previous order", "Herbarium", "Orders"] { tab.click(control) }
+  expect shown(tab) == about_noon + ["Hints asked: 3"]
+  tab.reload()
+  expect shown(tab) == about_noon + ["Hints asked: 3"] and not tab.is_visible("Ask for a hint")
+
+  for control in ["Letter O", "ONION"] { tab.click(control) }
+  expect shown(tab) == ["Hints asked: 3"] and not tab.is_visible("Ask for a hint")
+  tab.click("Take back ONION")
+  expect shown(tab) == ["Hints asked: 3"]
+  ask(tab)
+  expect shown(tab) == [about_noon[0], "Hints asked: 4"]
+}
+
+test "a hint that's still being worked out is never shown for other words" {
+  tab = open_order(3, "XENON-4-NOON")
+  ask(tab)
+  expect tab.texts(css(".told p")) == ["Looking for the nearest fern…"]
+  tab.click("Take back NOON")
+  expect shown(tab) == ["Hints asked: 1"]
+  ask(tab)
+  expect shown(tab) == ["2 changes from filling this order.", "Hints asked: 2"]
+  tab.click("NOON")
+  ask(tab)
+  expect tab.texts(css(".told p")) == ["Looking for the nearest fern…"]
+  expect shown(tab) == [about_noon[0], "Hints asked: 3"]
+}
+
+test "two tabs that ask in turn share the hint and its count" {
+  set_time_limit(120s)
+  first = open_order(3, "XENON-4-NOON")
+  second = open_tab("/")
+  for tab in [first, second, first] { ask(tab) }
+  for tab in [first, second] { expect shown(tab) == about_noon + ["Hints asked: 3"] }
+  second.click("Take back NOON")
+  expect shown(first) == ["Hints asked: 3"]
+}
+
+test "the finder costs no hint, and leaves what was told" {
+  tab = open_order(3, "XENON-4-NOON")
+  ask(tab)
+  for control in ["Word finder", "Words that hold I"] { tab.click(control) }
+  expect shown(tab) == [about_noon[0], "Hints asked: 1"]
+  tab.click("ONION")
+  expect shown(tab) == ["Hints asked: 1"]
+}
+
+test "when the button goes, the focus stays by the hint, and Tab goes on from there" {
+  tab = open_order(3, "XENON-4-NOON")
+  tab.focus("Ask for a hint")
+  for _ in 0..3 { tab.press("enter") }
+  expect tab.is_focused(css(".hints"))
+  tab.press("tab")
+  expect tab.is_focused(css(".drawing canvas"))
+}
+
+test "on a phone, the hint can be read while a word is chosen, in the finder too" {
+  set_time_limit(120s)
+  tab = open_order(3, "XENON-4-NOON")
+  tab.resize(320, 560)
+  ask(tab, times: 3)
+  wait(100ms)
+  for controls in [["Pick a letter", "Letter O"], ["Word finder", "Words that hold I"]] {
+    for control in controls { tab.click(control) }
+    tab.focus("ONION")
+    expect tab.texts(css(".reminder .hint")) == [about_noon.join(" ")]
+    (bar, word) = (tab.bounding_box(css(".reminder")), tab.bounding_box("ONION"))
+    expect word.y >= 0.0 and word.y + word.height <= bar.y and bar.y + bar.height <= 560.5
+    expect not tab.overflows_horizontally(css("html"))
+  }
+}
