@@ -110,3 +110,62 @@ test "on a phone, the hint can be read while a word is chosen, in the finder too
     expect not tab.overflows_horizontally(css("html"))
   }
 }
+
+// What the specimen that's open says about hints.
+fn credit(tab: BrowserTab) -> List<Text> { tab.texts(css("dialog li"))[3..] }
+
+fn credit_of(tab: BrowserTab, name: Str) -> List<Text> {
+  for control in ["Herbarium", name] { tab.click(control) }
+  lines = credit(tab)
+  for control in ["Close", "Orders"] { tab.click(control) }
+  lines
+}
+
+test "a specimen keeps the count that it was pressed with, for as long as it fills its order" {
+  set_time_limit(120s)
+  tab = open_order(3, "XENON-4-NOON")
+  ask(tab, times: 3)
+  for control in ["Letter O", "ONION", "Press this fern"] { tab.click(control) }
+  expect credit(tab) == ["Grown with 3 hints"]
+  for control in ["Close", "Take back ONION"] { tab.click(control) }
+  ask(tab)
+  expect shown(tab) == [about_noon[0], "Hints asked: 4"]
+  expect credit_of(tab, "Xenonopteris noonifolia var. onionata") == ["Grown with 3 hints"]
+
+  for control in ["Take back NOON", "Letter E", "EIDER", "Letter N", "NEST", "Press this fern"] {
+    tab.click(control)
+  }
+
+  expect credit(tab) == ["Grown with 4 hints"]
+  for control in ["Copy link", "Close"] { tab.click(control) }
+  expect credit_of(tab, "Xenonopteris noonifolia var. onionata") == []
+  (_, query) = (try tab.copied()).cut('?')
+  tab.visit("/?{try query}")
+  expect tab.texts(css("dialog li"))[0] == "XENON, with EIDER and NEST" and credit(tab) == []
+}
+
+test "a hint that another tab asked for is on the specimen, even if it never arrived" {
+  set_time_limit(120s)
+  first = open_order(1, "FERN-4-EEL-REED")
+  second = open_tab("/")
+  ask(second)
+  for control in ["REEL", "Press this fern"] { first.click(control) }
+  expect credit(first) == ["Grown with 1 hint"]
+}
+
+test "a notebook from before hints were counted keeps its work, and starts counting from 0" {
+  set_time_limit(120s)
+  pressed = `"pressed":[{"recipe":"FERN-4-EEL-REEL","order_number":1,"day":"2026-12-31"}]`
+  drafts = `"drafts":[[1,"FERN-4-EEL-REEL"],[2,"CROCUS-4-COCOA"]]`
+  tab = open_with_notebook(
+    "\{\"open_order\":1,{drafts},\"greenhouse\":\"\",\"uprooted\":[],{pressed}}"
+  )
+  expect tab.count(css(".stamp")) == 1 and shown(tab) == ["Hints asked: 0"]
+  tab.click("Next order")
+  ask(tab)
+  expect shown(tab) == ["1 change from filling this order.", "Hints asked: 1"]
+  for control in ["Letter S", "SISAL", "Press this fern"] { tab.click(control) }
+  expect credit(tab) == ["Grown with 1 hint"]
+  for control in ["Close", "Herbarium", "Fernopteris eelifolia var. reelata"] { tab.click(control) }
+  expect tab.texts(css("dialog li"))[2..] == ["Grown for Lady Lavinia Loam, Dec 31, 2026"]
+}

@@ -61,8 +61,10 @@ action discard(pressed: Specimen) {
   }
 }
 
+// A thumbnail is only drawn once, so one that another tab presses again with more hints is
+// replaced.
 fn key_of(pressed: Specimen) -> Text {
-  "{pressed.order_number else 0} {recipe.write(pressed.fern)}"
+  "{pressed.order_number else 0} {pressed.hints else -1} {recipe.write(pressed.fern)}"
 }
 
 // Drawing a whole herbarium at once would hold the page up for seconds.

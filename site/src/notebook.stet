@@ -12,7 +12,7 @@ import ./words
 const most_steps_back = 1000
 const most_askings = 3
 
-type HintCount = Int where it >= 0
+pub type HintCount = Int where it >= 0
 pub type Askings = Int where 0 <= it <= most_askings
 
 // How often a hint has been asked for since a draft last changed. What it said isn't saved, but
@@ -20,7 +20,7 @@ pub type Askings = Int where 0 <= it <= most_askings
 data Told { recipe: Text, askings: Askings }
 Told is Json
 
-pub data Entry { recipe: Text, order_number: OrderNumber?, day: Date? }
+pub data Entry { recipe: Text, order_number: OrderNumber?, day: Date?, hints: HintCount? = none }
 pub Entry is Json
 
 // An entry's order number isn't taken on trust. If its fern doesn't fill that order, it's a
@@ -34,9 +34,14 @@ fn Entry.specimen(self) -> Specimen? {
     }
   }
 
+  claim if result is some(shown) {
+    shown.hints == if shown.order_number is none { none } else { @hints }
+  }
+
   fern = try recipe.read(@recipe)
   is_earned = @order_number is some(number) and order_numbered(number).is_filled_by(fern)
-  Specimen { fern, order_number: if is_earned { @order_number } else { none }, day: @day }
+  if not is_earned { return Specimen { fern, day: @day } }
+  Specimen { fern, order_number: @order_number, day: @day, hints: @hints }
 }
 
 fn Entry.fills(self, number: OrderNumber) -> Bool {
@@ -144,6 +149,7 @@ fn salvage(text: Str) -> Notebook? {
       recipe: entry.at("recipe").as_text() else continue,
       order_number: order_number_at(entry.at("order_number")),
       day: Date.parse(entry.at("day").as_text() else ""),
+      hints: hint_count_at(entry.at("hints")),
     })
   }
 
@@ -157,6 +163,11 @@ fn salvage(text: Str) -> Notebook? {
 
   // If a count is lost, it starts again from the hints that are known to have been given.
   for number, told in book.told { book.hint_counts[number] = told.askings }
+  for entry in book.pressed {
+    number = entry.order_number else continue
+    book.hint_counts[number] = max(entry.hints else continue, book.hint_counts.get(number) else 0)
+  }
+
   for pair in doc.at("hint_counts").as_list() else json.no_items {
     number = order_number_at(pair.item(0)) else continue
     book.hint_counts[number] = hint_count_at(pair.item(1)) else continue
@@ -218,7 +229,9 @@ pub fn Notebook.draft(self, number: OrderNumber) -> Fern {
 }
 
 // How many hints have ever been asked for an order.
-pub fn Notebook.hints_asked(self, number: OrderNumber) -> Int { @hint_counts.get(number) else 0 }
+pub fn Notebook.hints_asked(self, number: OrderNumber) -> HintCount {
+  @hint_counts.get(number) else 0
+}
 
 // How many of those were about the words that its draft has now.
 pub fn Notebook.askings(self, number: OrderNumber) -> Askings {
@@ -318,7 +331,12 @@ pub fn Notebook.fill(edit self, number: OrderNumber, fern: Fern, day: Date) -> B
   claim if result { @has_filled(number) } else { identical(self, old self) }
   claim if result {
     @pressed.last()?.specimen() is some(shown)
-      and shown.is_like(Specimen { fern, order_number: number, day })
+      and shown.is_like(Specimen {
+        fern,
+        order_number: number,
+        day,
+        hints: old @hints_asked(number),
+      })
       and @pressed[..@pressed.size - 1]
         == (old @pressed)
           .filter(entry => not (entry.fills(number) and entry.recipe == recipe.write(fern)))
@@ -329,7 +347,13 @@ pub fn Notebook.fill(edit self, number: OrderNumber, fern: Fern, day: Date) -> B
   claim identical(self, Notebook { ..old self, pressed: @pressed })
 
   // The fern is judged as it will be read back.
-  entry = Entry { recipe: recipe.write(fern), order_number: number, day }
+  entry = Entry {
+    recipe: recipe.write(fern),
+    order_number: number,
+    day,
+    hints: @hints_asked(number),
+  }
+
   prove if recipe.read(entry.recipe) is some(grown) { leaves_of(grown) == leaves_of(fern) } by {
     if recipe.read(entry.recipe) is some(grown) {
       spelling.like_ferns_have_same_leaves(grown, fern)

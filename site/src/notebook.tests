@@ -8,7 +8,7 @@ test "only a fern that fills the order is pressed, and a second takes the order 
   expect book.fill(1, fern_of("FERN EEL REEL"), day)
   expect book.fill(1, fern_of("FERN REEL EEL"), day)
   expect book.specimens() == [
-    Specimen { fern: fern_of("FERN REEL EEL"), order_number: 1, day },
+    Specimen { fern: fern_of("FERN REEL EEL"), order_number: 1, day, hints: 0 },
     Specimen { fern: fern_of("FERN EEL REEL"), day },
   ]
 }
@@ -297,4 +297,28 @@ test "a count that's too large to add to doesn't stop the hints" {
   var book = try SavedHints { count: "{Int.max_value()}" }.notebook()
   book.ask_for_hint(3)
   expect book.hints(3) == (3, Int.max_value())
+}
+
+test "a specimen has its own order's count, as that was when it was last pressed" {
+  var book = Notebook {}
+  for number in [3, 3, 2] { book.ask_for_hint(number) }
+  grown = fern_of("XENON NOON ONION")
+  expect book.fill(3, grown, day)
+  book.ask_for_hint(3)
+  book.keep(grown, day)
+  expect book.specimens().map(it => it.hints) == [none, 2]
+  expect book.fill(3, grown, day)
+  expect book.specimens().map(it => it.hints) == [3, none]
+}
+
+fn with_counts(on_specimen: Str, on_order: Str) -> Notebook? {
+  entry = `"recipe":"FERN-4-EEL-REEL","order_number":1,"day":"2027-01-08"`
+  read("\{\"pressed\":[\{{entry},\"hints\":{on_specimen}}],\"hint_counts\":[[1,{on_order}]]}")
+}
+
+test "a specimen's damaged count costs only itself, and a good one stands in for its order's" {
+  bad = each("-1", "1.5", "null", `"many"`)
+  expect with_counts(bad, "5")?.pressed == [filling] and with_counts(bad, "5")?.hints_asked(1) == 5
+  expect with_counts("4", bad)?.pressed == [Entry { ..filling, hints: 4 }]
+  expect with_counts("4", bad)?.hints_asked(1) == 4
 }

@@ -50,7 +50,9 @@ test "a wish's letter opens the finder, where a word can be chosen to fill the o
   expect listed.has("LILY") and not listed.has("LEAF") and tab.is_disabled("DELL")
   expect tab.is_focused(css("#finds"))
   tab.click("REEL")
-  expect chosen(tab) == ["E → EEL", "R → REEL"] and tab.is_enabled("Press this fern")
+  expect chosen(tab) == ["E → EEL", "R → REEL"]
+  tab.click("Press this fern")
+  expect tab.texts(css("dialog li"))[3..] == ["Grown unaided"]
 }
 
 test "each letter that a wish names can be picked" {

@@ -74,10 +74,12 @@ fn label(pen: CanvasRenderingContext2D, pressed: Specimen) {
   pen.fill_style = ink
   (x, width) = (label_frame.middle().x, label_frame.width() - 24.0)
   pen.font = "italic 20px {paint.serif}"
-  pen.fill_text(pressed.name(), x, label_frame.top + 24.0, width)
+  lines = particulars(pressed)
+  (title, first, spacing) = if lines.size <= 3 { (24.0, 49.0, 17.0) } else { (20.0, 41.0, 15.0) }
+  pen.fill_text(pressed.name(), x, label_frame.top + title, width)
   pen.font = "13px {paint.serif}"
-  for i, line in particulars(pressed) {
-    pen.fill_text(line, x, label_frame.top + 49.0 + 17.0 * F64(i), width)
+  for i, line in lines {
+    pen.fill_text(line, x, label_frame.top + first + spacing * F64(i), width)
   }
 }
 
@@ -89,11 +91,18 @@ pub fn particulars(pressed: Specimen) -> List<Text> {
     none => "Grown for pleasure"
   }
 
-  [
+  var lines: List<Text> = [
     pressed.parentage(),
     "{leaves} after {pressed.fern.unfurlings.with_noun("unfurling")}",
     if pressed.day is some(day) { "{occasion}, {locale.date(day)}" } else { occasion },
   ]
+  match pressed.hints {
+    some(0) => lines.push("Grown unaided")
+    some(hints) => lines.push("Grown with {hints.with_noun("hint")}")
+    none => {}
+  }
+
+  lines
 }
 
 fn stamp(pen: CanvasRenderingContext2D, text: Str) {

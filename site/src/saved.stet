@@ -28,8 +28,8 @@ pub fn go_back_in_greenhouse() { @slot.change(it => it.go_back()) }
 // Returns none if the fern doesn't fill the order.
 pub fn fill(number: OrderNumber, fern: Fern) -> Specimen? {
   day = today()
-  is_filled = @slot.change(it => it.fill(number, fern, day))
-  if is_filled { Specimen { fern, order_number: number, day } } else { none }
+  (is_filled, hints) = @slot.change(it => (it.fill(number, fern, day), it.hints_asked(number)))
+  if is_filled { Specimen { fern, order_number: number, day, hints } } else { none }
 }
 
 pub fn keep(fern: Fern) -> Specimen {

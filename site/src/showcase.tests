@@ -1,4 +1,6 @@
-import test_tabs { becomes_true, css, open_tab }
+import test_tabs { becomes_true, css, open_tab, wait }
+
+import ./helpers { open_with_notebook }
 
 with test_tabs
 
@@ -57,4 +59,26 @@ test "a specimen is saved as a picture" {
 
   // A PNG gives its width and height at these offsets.
   expect picture.body.be32(16) == 2400 and picture.body.be32(20) == 3040
+}
+
+fn picture_with(hints: Str) -> List<u8> {
+  tab = open_with_notebook(
+    "\{\"pressed\":[\{\"recipe\":\"FERN-4-EEL-REEL\",\"order_number\":1,\"hints\":{hints}}]}"
+  )
+  earlier = tab.downloads().size
+  for control in ["Herbarium", "Fernopteris eelifolia var. reelata", "Save picture"] {
+    tab.click(control)
+  }
+
+  // A picture takes real time to make, and with no frames to run, any wait here is over at once.
+  while tab.downloads().size == earlier { wait(100ms) }
+  picture = copy tab.downloads()[earlier].body
+  tab.close()
+  picture
+}
+
+test "a specimen's picture depends on its count of hints" {
+  set_time_limit(120s)
+  pictures = ["3", "3", "4"].map(hints => picture_with(hints))
+  expect pictures[0] == pictures[1] and pictures[0] != pictures[2]
 }
