@@ -150,7 +150,9 @@ view Reminder(sent: Order, draft: Fern, on.pick: Letter, on.press) {
 
   <div class="reminder">
     if not advice.told.is_empty() {
-      <p class="hint">for line in advice.told { <span>{line}</span> " " }</p>
+      <p class="hint">
+        for line in advice.told { <span>{line}</span> " " }
+      </p>
     }
     if @missed.first() is some(asked) {
       <span>

@@ -7,11 +7,19 @@ import ./words { Word }
 
 // One that wasn't grown to order has no `order_number`, and one that came in a link has no `day`.
 // `hints` is how many had been asked for its order when it was pressed, if that's known.
-pub data Specimen { fern: Fern, order_number: OrderNumber? = none, day: Date? = none, hints: Int? = none }
+pub data Specimen {
+  fern: Fern,
+  order_number: OrderNumber? = none,
+  day: Date? = none,
+  hints: Int? = none,
+}
 
 // Whether two specimens are the same plant, with the same label.
 pub spec fn Specimen.is_like(self, other: Specimen) -> Bool {
-  @fern.is_like(other.fern) and @order_number == other.order_number and @day == other.day and @hints == other.hints
+  @fern.is_like(other.fern)
+    and @order_number == other.order_number
+    and @day == other.day
+    and @hints == other.hints
 }
 
 // The herbarium has one place for each order, and one for each fern that was grown for pleasure.
