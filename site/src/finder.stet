@@ -16,8 +16,9 @@ pub fn words_holding(letter: Letter, fern: Fern) -> Found {
   prove every word: Word { words.all.has(word) } by { words.is_in_the_list(word) }
   sprouted = fern.letters()
   holding = words.all
-    .filter(word => copies(word, letter) > 0)
+    .filter(word => word.letters[1..].has(letter))
     .sorted_by(word => (-copies(word, letter), word.spelling()))
+  prove every word: Word { holding.has(word) == word.letters[1..].has(letter) }
   Found {
     near: holding.filter(word => sprouted.has(word.initial())),
     far: holding.filter(word => not sprouted.has(word.initial())),

@@ -1,7 +1,8 @@
 // Works out how far a draft is from filling its order, and which change to make next. Choosing a
 // word makes one change: it's given to its letter, or taken back if the fern has it already.
 import ./answers
-import ./fern { Fern }
+import ./fern { Fern, have_same_words }
+import ./hint_lemmas
 import ./order { Order }
 import ./words { Letter, Word }
 
@@ -33,31 +34,93 @@ pub fn find(sent: Order, draft: Fern) -> Hint? {
       and is_away(sent, draft.toggled(hint.word), hint.changes_left - 1)
   }
 
-  if sent.is_filled_by(draft) { return none }
-  goals = answers.all_for(sent)
-  distances = goals.map(goal => changes_between(draft, goal))
-  changes_left = distances.min() else panic("every order can be filled")
-
-  var helpful = List<Word>()
-  for i, goal in goals {
-    if distances[i] == changes_left { helpful.append(steps_toward(goal, draft)) }
+  // Of all the changes that leave one fewer to make, none would be named sooner.
+  claim if result is some(hint) {
+    every other: Word {
+      if is_away(sent, draft.toggled(other), hint.changes_left - 1) {
+        precedence(hint.word, draft) <= precedence(other, draft)
+      }
+    }
   }
 
-  // If a goal needs more room than the draft has, it also has a word to take back, which comes
-  // first.
-  sprouted = draft.letters()
-  word = helpful.min_by(it => (rank(it, draft, sprouted), it.spelling()))
-    else panic("a draft that doesn't fill its order differs from every fern that does")
+  claim never panics except ["deep recursion"]
+  claim terminates
+
+  if sent.is_filled_by(draft) { return none }
+  (changes_left, goals) = nearest(sent, draft)
+  helpful = words.all
+    .filter(word => draft.has_room_for(word.initial()))
+    .filter(word => goals.any(goal => is_step_toward(goal, draft, word)))
+  prove every word: Word {
+    helpful.has(word) == is_away(sent, draft.toggled(word), changes_left - 1)
+  } by {
+    words.is_in_the_list(word)
+    hint_lemmas.helps_just_if_a_step(sent, draft, changes_left, goals, word)
+  }
+
+  proof hint_lemmas.some_step_has_room(sent, draft, goals[0])
+  prove every word: Word { words.all.has(word) } by { words.is_in_the_list(word) }
+  word = helpful.min_by(it => precedence(it, draft)) else panic("some change always helps")
   Hint { changes_left, word, is_taking_back: draft.words.has(word) }
 }
 
-// The words to choose, in some sequence, to turn a draft into a goal.
-fn steps_toward(goal: Fern, draft: Fern) -> List<Word> {
-  draft.words.filter(word => not goal.has_word_for(word.initial()))
-    + goal.words.filter(word => not draft.words.has(word))
+// Whether these are all the ferns that fill an order and are just this many changes from a draft.
+pub spec fn are_all_at(sent: Order, draft: Fern, changes: Int, goals: [Fern]) -> Bool {
+  (every goal in goals {
+    sent.asks_for(goal) and changes_between(draft, goal) == changes
+  })
+    and every goal: Fern {
+      if sent.asks_for(goal) and changes_between(draft, goal) == changes {
+        answers.is_among(goal, goals)
+      }
+    }
 }
 
-// Of the changes that help as much as each other, the lowest is named.
-fn rank(word: Word, draft: Fern, sprouted: [Letter]) -> Int {
-  if draft.words.has(word) { 0 } else if sprouted.has(word.initial()) { 1 } else { 2 }
+// The fewest changes that would fill an order, and the ferns that they could lead to.
+fn nearest(sent: Order, draft: Fern) -> (Int, List<Fern>) {
+  claim is_away(sent, draft, result.0) and are_all_at(sent, draft, result.0, result.1)
+  claim result.1.size > 0
+  claim never panics except ["deep recursion"]
+
+  proof order.can_be_filled(sent)
+  found = answers.all_for(sent)
+  var fewest = changes_between(draft, sent.source), goals: List<Fern> = [sent.source]
+  for done, answer in found {
+    invariant goals.size > 0
+    invariant every goal in goals {
+      sent.asks_for(goal) and changes_between(draft, goal) == fewest
+    }
+
+    invariant every seen in found[..done] {
+      changes_between(draft, seen) > fewest or goals.has(seen)
+    }
+
+    changes = changes_between(draft, answer)
+    if changes < fewest { (fewest, goals) = (changes, []) }
+    if changes == fewest { goals.push(answer) }
+  }
+
+  prove every goal: Fern {
+    if sent.asks_for(goal) {
+      changes_between(draft, goal) > fewest
+        or (changes_between(draft, goal) == fewest and answers.is_among(goal, goals))
+    }
+  } by {
+    if found.first_where(it => have_same_words(it, goal)) is some(answer) {
+      hint_lemmas.are_equally_far(draft, answer, goal)
+    }
+  }
+
+  (fewest, goals)
+}
+
+// Whether choosing a word would leave its letter as the goal has it.
+pub fn is_step_toward(goal: Fern, draft: Fern, word: Word) -> Bool {
+  if draft.words.has(word) { not goal.has_word_for(word.initial()) } else { goal.words.has(word) }
+}
+
+// Of the changes that help, the lowest is named.
+fn precedence(word: Word, draft: Fern) -> (Int, Text) {
+  kind = if draft.words.has(word) { 0 } else if draft.letters().has(word.initial()) { 1 } else { 2 }
+  (kind, word.spelling())
 }

@@ -58,10 +58,20 @@ pub fn Wish.is_met_by(self, census: Census) -> Bool {
 // The letters that a wish needs some leaves of.
 pub fn Wish.wanted(self) -> List<Letter> {
   match self {
-    :share_at_least(letter, _) | :share_between(letter, _, _) | :exactly(letter, _) => [letter]
+    :share_at_least(letter, least) | :share_between(letter, least, _) => if least > 0 {
+      [letter]
+    } else {
+      []
+    }
+    :exactly(letter, count) => if count > 0 { [letter] } else { [] }
     :twice_as_many(letter, other) => [letter, other]
     :none_of(_) | :leaves_at_least(_) => []
   }
+}
+
+pub proof fn wants_only_what_it_needs(asked: Wish, leaves: [Letter]) {
+  require asked.is_true_of(leaves)
+  claim every letter in asked.wanted() { leaves.has(letter) }
 }
 
 // What a collector might say after looking at a fern with these leaves.

@@ -129,4 +129,9 @@ pub fn find(spelling: Str) -> Word? {
 // This is for a spelling that's written in the source. Use `find` for one from outside.
 pub fn named(spelling: Str) -> Word { find(spelling) else panic("that word isn't in the list") }
 
-pub fn starting_with(letter: Letter) -> List<Word> { all.filter(word => word.initial() == letter) }
+pub fn starting_with(letter: Letter) -> List<Word> {
+  claim every word: Word { result.has(word) == (word.initial() == letter) }
+
+  prove every word: Word { all.has(word) } by { is_in_the_list(word) }
+  all.filter(word => word.initial() == letter)
+}
