@@ -57,6 +57,17 @@ fn gather(
   claim terminates
   decreases grown.allowance - grown.words.size
 
+  // A letter that has a word is never a leaf, whatever is added.
+  if needed.any(letter => grown.has_word_for(letter)) {
+    prove every goal: Fern {
+      not (sent.asks_for(goal) and is_ahead(goal, grown, is_settled))
+    } by {
+      answers_lemmas.has_wanted_letters(sent, goal)
+    }
+
+    return
+  }
+
   fills = is_answer(sent, needed, grown)
   if fills { found.push(grown) }
   if grown.words.size == grown.allowance {
@@ -138,6 +149,5 @@ fn is_answer(sent: Order, needed: [Letter], grown: Fern) -> Bool {
   claim result == sent.asks_for(grown)
 
   proof answers_lemmas.has_wanted_letters(sent, grown)
-  needed.all(letter => grown.spells(letter) and not grown.has_word_for(letter))
-    and sent.is_filled_by(grown)
+  needed.all(letter => grown.spells(letter)) and sent.is_filled_by(grown)
 }

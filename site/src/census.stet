@@ -58,13 +58,28 @@ fn add_up(counts: [Count]) -> Int {
 // The counts of just the buds or just the leaves, with 0 for every other letter.
 fn keep_kind(fern: Fern, counts: [Int], are_buds: Bool) -> List<Count> {
   proved require counts.size == 26 and counts.all(count => 0 <= count <= most_tips)
+  claim result.size == 26 and every i, letter in Letter.all {
+    result[i] == if fern.has_word_for(letter) == are_buds { counts[i] } else { 0 }
+  }
+
   claim never panics
 
-  Letter.all.map(letter => if fern.has_word_for(letter) == are_buds {
-    counts[Int(letter)]
-  } else {
-    0
-  })
+  var kept: List<Count> = counts.map(count => if are_buds { 0 } else { count })
+  for done, word in fern.words {
+    invariant kept.size == 26 and every i, letter in Letter.all {
+      kept[i]
+        == if fern.words[..done].any(it => it.initial() == letter) == are_buds {
+          counts[i]
+        } else {
+          0
+        }
+    }
+
+    at = Int(word.initial())
+    kept[at] = if are_buds { counts[at] } else { 0 }
+  }
+
+  kept
 }
 
 fn count_tips(fern: Fern) -> List<Int> {
