@@ -115,8 +115,7 @@ fn gather(
         }
       }
 
-      var larger = copy grown
-      larger.assign(word)
+      larger = (copy grown).toggled(word)
       prove every other: Letter {
         larger.word_for(other) == if other == letter { some(word) } else { grown.word_for(other) }
       }

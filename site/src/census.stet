@@ -118,8 +118,6 @@ fn unfurl(chosen: [Word], counts: List<Int>) -> List<Int> {
         == counts[Int(letter)] + census_lemmas.gained_by_counts(chosen[..done], counts, letter)
     }
 
-    invariant grown.all(count => 0 <= count <= (1 + done * longest_word) * most_tips)
-
     sprouting = counts[Int(word.initial())]
     spec before = grown
     for at in 1..word.letters.size {

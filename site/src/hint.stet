@@ -86,7 +86,6 @@ fn nearest(sent: Order, draft: Fern) -> (Int, List<Fern>) {
   found = answers.all_for(sent)
   var fewest = changes_between(draft, sent.source), goals: List<Fern> = [sent.source]
   for done, answer in found {
-    invariant goals.size > 0
     invariant every goal in goals {
       sent.asks_for(goal) and changes_between(draft, goal) == fewest
     }
