@@ -39,8 +39,18 @@ task solve {
 
 // This takes the focus when its button goes.
 pub view Advice() {
+  var presses = 0
+
   fn ask() {
     saved.ask_for_hint(@number)
+    @presses += 1
+  }
+
+  // A handler can't scroll once its button has gone.
+  task keep_in_view {
+    run while @presses > 0
+    restart on @presses
+
     Window.scroll_into_view("hints")
   }
 
@@ -51,7 +61,7 @@ pub view Advice() {
       }
       <small>"Hints asked: {saved.book.hints_asked(@number).with_commas()}"</small>
     </p>
-    <div class="told" role="status" aria-atomic="false">
+    <div class="told" role="status" aria-atomic="false" style.min-height="{@askings}lh">
       for line in @told { <p>{line}</p> }
     </div>
   </div>

@@ -169,3 +169,17 @@ test "a notebook from before hints were counted keeps its work, and starts count
   for control in ["Close", "Herbarium", "Fernopteris eelifolia var. reelata"] { tab.click(control) }
   expect tab.texts(css("dialog li"))[2..] == ["Grown for Lady Lavinia Loam, Dec 31, 2026"]
 }
+
+test "in a short window, the last hint is scrolled into view, however quickly it's asked for" {
+  tab = open_order(44, "GLEN-6-EGRET-ZINC-QUAIL-JAY")
+  tab.resize(1100, 560)
+  pause = each(0ms, 100ms)
+  for _ in 0..3 {
+    ask(tab)
+    wait(pause)
+  }
+
+  expect shown(tab)[2] == "Take back JAY."
+  (panel, last) = (tab.bounding_box(css(".brief")), tab.bounding_box(css(".told p:last-child")))
+  expect last.y + last.height <= panel.y + panel.height
+}
