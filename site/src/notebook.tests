@@ -106,14 +106,25 @@ table Plant | recipe: Str            | fills: Int {
   shorter   | "FERN-4-EEL"           | 0
 }
 
-type Step = fill_first(Plant) | fill_second(Plant) | keep(Plant) | discard(Plant) | reload
+type Step =
+  | fill_first(Plant)
+  | fill_second(Plant)
+  | keep(Plant)
+  | discard(Plant)
+  | ask_first
+  | ask_second
+  | change_first
+  | reload
+
 type Steps = List<Step> where it.size <= 12
 
 fn Plant.grown(self) -> Fern { recipe.read(@recipe) else panic("that isn't a recipe") }
 
 test "the herbarium agrees with a plain list" (steps: Steps) {
-  // Each row has an order's number or 0, a recipe, and the day of the month. The newest is first.
-  var book = Notebook {}, model = List<(Int, Text, Int)>()
+  // Each row has an order's number or 0, a recipe, the day of the month, and any count of hints.
+  // The newest is first.
+  var book = Notebook {}, model = List<(Int, Text, Int, Int?)>()
+  var askings = [0; 3], counts = [0; 3]
   for i, step in steps {
     today = day.plus_days(i) else panic("that's too late")
     match step {
@@ -123,30 +134,43 @@ test "the herbarium agrees with a plain list" (steps: Steps) {
         if plant.fills == number {
           model.retain(row => row.0 != number or row.1 != plant.recipe)
           for edit row in model {
-            if row.0 == number { row.0 = 0 }
+            if row.0 == number { (row.0, row.3) = (0, none) }
           }
 
-          model.insert(0, (number, plant.recipe, 8 + i))
+          model.insert(0, (number, plant.recipe, 8 + i, counts[number]))
         }
       }
       :keep(plant) => {
         book.keep(plant.grown(), today)
         model.retain(row => row.0 != 0 or row.1 != plant.recipe)
-        model.insert(0, (0, plant.recipe, 8 + i))
+        model.insert(0, (0, plant.recipe, 8 + i, none))
       }
       :discard(plant) => {
         book.discard(plant.grown())
         model.retain(row => row.0 != 0 or row.1 != plant.recipe)
       }
+      :ask_first | :ask_second => {
+        number = if step is :ask_first { 1 } else { 2 }
+        book.ask_for_hint(number)
+        if askings[number] < 3 {
+          askings[number] += 1
+          counts[number] += 1
+        }
+      }
+      :change_first => {
+        book.choose(1, "REED")
+        askings[1] = 0
+      }
       :reload => book = try json.try_decode<Notebook>(json.encode(book))
     }
 
     rows = book.specimens()
-      .map(it => (it.order_number else 0, recipe.write(it.fern), Int(it.day?.day else 0)))
+      .map(it => (it.order_number else 0, recipe.write(it.fern), Int(it.day?.day else 0), it.hints))
     expect rows
       == model.filter(row => model.first_where(it => (it.0, it.1) == (row.0, row.1)) == row)
     for number in 1..=2 {
       expect book.has_filled(number) == model.any(row => row.0 == number)
+      expect book.hints(number) == (askings[number], counts[number])
     }
   }
 }

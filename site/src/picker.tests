@@ -19,6 +19,8 @@ test "in the greenhouse, a word from the finder replaces another, and Go back re
   expect chosen(tab) == ["E → EEL", "R → REED"]
   tab.click("Words that hold Q")
   expect found(tab) == [] and tab.is_visible("No words hold Q after the first letter")
+  tab.click("Words that hold J")
+  expect found(tab) == ["JUJUBE"] and tab.is_visible("1 word holds J after the first letter")
 }
 
 test "the finder keeps to the allowance, and choosing a word again takes it back" {
