@@ -71,12 +71,15 @@ The brief in SPEC.md leaves these open, so they were decided here or in a ticket
   again gives it that day's date and count. Specimens from before hints were counted, those shown as
   grown for pleasure and those from links say nothing about hints.
 - A damaged hint is cleared. A damaged count starts again from the most that the notebook still
-  shows, in that order's hint or on its specimen, or else from 0.
+  shows, in that order's hint or on its specimen, or else from 0. So it may then be too low.
+- A hint's words aren't saved, but worked out again, so after a reload they take a moment to come.
 
 ### Limits
 
 - Two tabs that save at the same instant may lose one change, since a browser has no lock on its
   storage. In Chromium it happened with clicks 20 ms apart, and not at 100 ms.
+- If the browser can't load the worker that finds hints, as when it has gone offline, the page finds
+  them itself, and pauses while it does.
 - A release from before hints were counted drops the counts when it saves, whether after a rollback or
   in a tab that was left open. Its specimens stay, and say nothing about hints.
 
@@ -97,6 +100,12 @@ The brief in SPEC.md leaves these open, so they were decided here or in a ticket
 - A fern's recipe, which is what's saved or put in a link, reads back with the same seed, unfurlings
   and words. Two ferns have one recipe just when those are the same, with the words in the same
   order (recipe.stet).
+- The finder lists just the words that hold the letter after their first, in two groups that agree
+  with the letters that the tiles are drawn from (finder.stet).
+- There's a hint just when a draft doesn't fill its order, and working it out always ends. If it says
+  N changes, no shorter run of choices fills the order. The change that it names is allowed, and the
+  next hint then says one fewer, until the order is filled after N (hint.stet, hint_lemmas.stet).
+  That covers every fern that fills the order, since the search misses none (answers.stet).
 
 And for every notebook, whatever was saved in it (notebook.stet):
 
@@ -113,6 +122,11 @@ And for every notebook, whatever was saved in it (notebook.stet):
   with its own date, unless the fern has been pressed again, and removes nothing.
 - The herbarium lists only what's saved. It has one specimen for each filled order and one for each
   other fern, and it begins with the last one in the notebook.
+- A hint is offered just when fewer than three have been told and the draft doesn't fill its order.
+  Asking then tells one more and adds one to that order's count, unless that's already 2⁶³ − 1. It
+  changes no draft, no specimen and no other order's hints.
+- Nothing but asking changes a count, and it never goes down. A specimen that's pressed for an order
+  reads back with that order's count, and one that fills no order has none.
 - A notebook's JSON reads back as the same notebook.
 
 **Where the proofs stop.** They're about these functions' answers, and assume that memory doesn't run
@@ -122,11 +136,17 @@ order asks is only tested.
 
 **Only tested:**
 
-- That all hundred orders have the seed, unfurlings, allowance, wishes and hints that they were first
+- That all hundred orders have the seed, unfurlings, allowance and wishes that they were first
   sent with, and that none can be filled with a single word. The build derives them, so it can't
   finish unless they all get made.
 - That the controls call the proved functions, that each wish is worded as it's judged, that the page
   shows the right figures, and that a share is never shown on the wrong side of a limit.
+- Which change a hint names when several would do. It's proved to be the first by the code's own
+  ranking, and that ranking is tested against a slow model, from every draft of the two-word orders.
+- The sequence of the finder's words, the wording of hints and counts, and that a hint stays until
+  its words change and is never shown for others.
+- That a hint comes within two seconds has only been timed by hand. The search runs in a worker, and
+  over all hundred orders in Chromium, the slowest took 0.7 s.
 - That the rest of the herbarium runs from newest to oldest, and that Undo puts a specimen back where
   it was. If others have been discarded or pressed again since, it may be a place or so out.
 - What's recovered from a damaged notebook, that an earlier release's is carried on, and that two tabs
@@ -134,8 +154,8 @@ order asks is only tested.
 - That a fern laid out in full detail has just the leaves and buds that are counted, and that the
   letters spelled out below it are right, up to four unfurlings. Of the painting itself, the tests
   read only a few pixels.
-- Reloading, links, pictures, gestures, the layout on a phone, and that the reminder hides no
-  control that has the focus.
+- Reloading, links, pictures, gestures, the layout on a phone, where the focus goes, and that the
+  reminder hides no control that has it.
 
 **Checked at run time:** the sums and indexes outside counting and judging that the prover didn't
 settle, as in the drawing and the labels. `stet check -v` lists them.
@@ -147,12 +167,14 @@ It's all in site/src.
 | Part | Files |
 |-|-|
 | Rules | words, fern, spelling, census, wish, order, postbag, wild, notebook, recipe, specimen |
+| Help | finder finds words, answers finds every fern that fills an order, and hint picks the nearest |
 | Drawing | sketch lays a fern out, paint puts it on a canvas, and plate presses it |
 | State | saved |
-| Views | app, the rooms orders, greenhouse and herbarium, and the bench that the first two share |
+| Views | app, the rooms orders, greenhouse and herbarium, the bench and picker that the first two share, and advice, which shows hints |
 
 It uses Stet's look, tabs, dialog, toasts, tooltips, combobox, icons, data_table and gestures.
 From extra/zoomable it takes only the buttons, since its frame enlarges a finished picture, and a
 fern has to be drawn afresh to show more. It leaves extra/panes and widgets/shortcuts, since the
 panels need no resizing and the only keys belong to the canvas. It leaves extra/undo, since the
-greenhouse's steps are saved in the notebook, where every tab shares them.
+greenhouse's steps are saved in the notebook, where every tab shares them. The finder isn't a
+dialog, which would cover the fern and the hint while a word is chosen.
