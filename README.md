@@ -146,7 +146,7 @@ order asks is only tested.
 - The sequence of the finder's words, the wording of hints and counts, and that a hint stays until
   its words change and is never shown for others.
 - That a hint comes within two seconds has only been timed by hand. The search runs in a worker, and
-  over all hundred orders in Chromium, the slowest took 0.7 s.
+  over all hundred orders in Chromium, the slowest took about 0.7 s.
 - That the rest of the herbarium runs from newest to oldest, and that Undo puts a specimen back where
   it was. If others have been discarded or pressed again since, it may be a place or so out.
 - What's recovered from a damaged notebook, that an earlier release's is carried on, and that two tabs
