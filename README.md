@@ -5,9 +5,9 @@ At each unfurling, every letter that has a word sprouts it as a smaller frond, a
 word end as leaves.
 
 - **Orders.** A hundred orders ask for particular leaves, such as at least 90% L and no D. Pick a
-  letter, or tap its leaf, and choose one of its six words. Once every wish is met, press the fern.
-  If you're stuck, the word finder lists the words that hold a letter, and hints lead on from the
-  words that you have.
+  letter, or tap its leaf, and choose one of its six or seven words. Once every wish is met, press
+  the fern. If you're stuck, the word finder lists the words that hold a letter, and hints lead on
+  from the words that you have.
 - **Greenhouse.** Grow any seed from the list, with up to 8 words and 12 unfurlings. Go back takes back
   the latest change, even one from a link, another tab or an earlier visit.
 - **Herbarium.** Pressed specimens are kept in this browser. Each can be saved as a picture, or sent
@@ -33,8 +33,12 @@ The brief in SPEC.md leaves these open, so they were decided here or in a ticket
 - Shares are judged exactly, with both limits included. They're shown rounded down, and one that's
   just past a limit reads "over 30%".
 - The leaves that are drawn larger count for no more than the smallest.
-- An order's number decides what it asks, so changing the word list, wild.stet or postbag.stet would
-  change the orders under people's saved work. site/src/golden pins the orders and the words.
+- A, B, C, P, R and S have seven words each, and the other letters six. A letter's words are listed
+  with the shortest first, and then alphabetically. No word ever leaves the list.
+- An order's number decides what it asks, and that must never change under people's saved work. So
+  orders are derived from just the first 156 words, without AZOLLA, BRACKEN, CROZIER, PINNA, RACHIS
+  and SORUS. Everywhere else those six are like any other word, and they can fill an order. Changing
+  wild.stet or postbag.stet could change the orders too. site/src/golden pins the orders and the words.
 - A saved specimen counts for its order only if its fern does fill it. Otherwise it's shown as grown
   for pleasure. The herbarium shows one specimen for each order, and one for each other fern.
 - If an order is filled again with another fern, the earlier one stays, as grown for pleasure.
@@ -53,7 +57,8 @@ The brief in SPEC.md leaves these open, so they were decided here or in a ticket
 - It lists every word that holds the letter after its first. Words whose first letter is in the fern,
   as the tiles show it, come first. In each group, more copies lead, and then it's alphabetical.
 - Choosing a word there is the same as choosing it under its first letter, allowance included.
-- It takes the place of a letter's six words, which come back when a leaf is tapped or the order turns.
+- It takes the place of a letter's own words, which come back when a leaf is tapped, a hint's letter
+  is picked or the order turns.
 
 ### Hints
 
@@ -62,6 +67,9 @@ The brief in SPEC.md leaves these open, so they were decided here or in a ticket
   whose letter never sprouts.
 - Three askings tell how many changes are left, which letter to look at, and the change to make. None
   is offered after the third, or while the fern fills the order. A hint never changes the fern.
+- The letter in "Look at the letter R." can be picked, in the order and in a small screen's bottom bar.
+  That opens the letter's own words in place of the finder, brings them into view and moves the focus
+  to their heading. It changes no word and costs no hint.
 - The change that's named leaves one fewer to make. If several would, it's a taking back, or else a
   word whose letter is in the fern, and of those the first word alphabetically.
 - What was told stays until that order's words change. Then it clears, even if they're changed back.
