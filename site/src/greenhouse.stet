@@ -22,7 +22,7 @@ pub view Greenhouse() {
 
   fn surprise() {
     var rng = random.new(Random.below(1_000_000_000))
-    plant(wild.fern(4, @growing.unfurlings, edit rng))
+    plant(wild.fern(words.all, 4, @growing.unfurlings, edit rng))
   }
 
   <Bench fern={@growing} sought={edit @sought} on.change={plant(value)}>

@@ -15,6 +15,11 @@ pub type OrderNumber = Int where 1 <= it <= last_number
 // With fewer leaves than this, a specimen looks bare.
 const fewest_leaves = 60
 
+// Saved work refers to orders by number, and one more word to draw from would change them all. So
+// they're derived without the words that joined the list later, though any word can fill them.
+const later_words = ["AZOLLA", "BRACKEN", "CROZIER", "PINNA", "RACHIS", "SORUS"]
+const stock: List<Word> = words.all.filter(word => not later_words.has(word.spelling()))
+
 data Difficulty { allowance: Allowance, unfurlings: Unfurlings }
 
 table difficulty(number: OrderNumber) -> Difficulty {
@@ -52,7 +57,7 @@ fn derive(number: OrderNumber) -> Order {
   level = difficulty(number)
   var rng = random.new(number)
   loop {
-    source = wild.fern(level.allowance, level.unfurlings, edit rng)
+    source = wild.fern(stock, level.allowance, level.unfurlings, edit rng)
     if Census.of(source).all_leaves() < fewest_leaves { continue }
     candidate = describe(source, edit rng)
     if is_worth_sending(candidate) { return candidate }
@@ -82,7 +87,7 @@ fn is_worth_sending(candidate: Order) -> Bool {
 // The ferns that would make an order too easy: those of one word or none, and the source without
 // one of its words.
 fn shortcuts(source: Fern) -> List<Fern> {
-  usable = words.all.filter(word => source.seed.letters.has(word.initial()))
+  usable = stock.filter(word => source.seed.letters.has(word.initial()))
   [source.with_words([])]
     + usable.map(word => source.with_words([word]))
     + source.words.map(left_out => source.with_words(source.words.filter(it => it != left_out)))
@@ -90,8 +95,7 @@ fn shortcuts(source: Fern) -> List<Fern> {
 
 // The source with one of its words swapped for another.
 fn near_misses(source: Fern) -> List<Fern> {
-  swaps =
-    words.all.filter(word => source.has_word_for(word.initial()) and not source.words.has(word))
+  swaps = stock.filter(word => source.has_word_for(word.initial()) and not source.words.has(word))
   swaps.map(word => (copy source).toggled(word))
 }
 
