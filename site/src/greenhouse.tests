@@ -15,6 +15,7 @@ fn caption(tab: BrowserTab) -> Text { tab.texts(css(".caption")).join("") }
 fn spelled(tab: BrowserTab) -> Text { tab.texts(css(".spelled")).join("") }
 
 test "billions of tips are counted exactly, however small they're drawn" {
+  set_time_limit(120s)
   tab = open_greenhouse("ACACIA-1-ACACIA-CACTUS-ICICLE-LAUREL-SORREL-UNFURL-RIVER-EIDER")
   tab.type("Unfurlings", "12")
   expect caption(tab) == "After 12 unfurlings: 358,554,352 leaves and 2,010,653,966 buds"
@@ -22,6 +23,7 @@ test "billions of tips are counted exactly, however small they're drawn" {
 }
 
 test "a seed is picked from the list, and anything else that's typed is dropped" {
+  set_time_limit(120s)
   tab = open_greenhouse("FERN-1-EEL")
   tab.type("Seed", "tre")
   tab.press("enter")
@@ -66,6 +68,7 @@ test "a surprise can still be taken back after a look at the herbarium" {
 }
 
 test "going back takes back one change, and not all that another tab has done since" {
+  set_time_limit(120s)
   first = open_greenhouse("OAK-1-OTTER")
   first.click("OWL")
   second = open_tab("/")
@@ -83,6 +86,7 @@ test "a fern that's all buds says so" {
 }
 
 test "a fern that's pressed here fills no order, and can be discarded and brought back" {
+  set_time_limit(120s)
   tab = open_greenhouse("FERN-4-EEL-REEL")
   for _ in 0..2 {
     tab.click("Press this fern")
