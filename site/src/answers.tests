@@ -22,11 +22,11 @@ test "an answer may have a word to spare, or one whose letter never sprouts" {
 
 // These were counted by a separate program, which ruled no fern out by the letters that it spells.
 const answer_counts = [
-  1, 1, 6, 1, 1, 1, 1, 15, 2, 1, 1, 23, 13, 11, 2, 1, 1, 1, 2, 14, 18, 1, 11, 2, 48, 5, 1, 1,
-  363, 113, 65111, 159, 128, 286, 169, 17, 338, 1205, 150, 1, 58, 618, 1578, 4, 11, 6, 1, 4, 2,
-  7, 440, 92, 1, 20, 10, 6, 6, 120, 136, 1, 8158, 359, 2, 2, 249, 8832, 135, 1, 3, 1, 15003, 894,
-  778, 5, 3, 686, 1, 2, 136, 1, 1539, 7, 11102, 7511, 8, 4, 99, 1131, 5321, 29, 5, 2, 10, 1,
-  8761, 25, 632, 4, 178, 132,
+  1, 1, 6, 1, 1, 1, 1, 16, 3, 1, 1, 25, 19, 11, 3, 1, 1, 1, 2, 14, 20, 1, 11, 2, 76, 7, 1, 1, 390,
+  117, 72077, 164, 236, 306, 279, 19, 368, 2168, 202, 1, 74, 746, 2029, 16, 120, 6, 1, 4, 3, 10,
+  460, 96, 1, 24, 10, 6, 6, 123, 140, 1, 8563, 381, 2, 2, 260, 9363, 139, 1, 3, 1, 16888, 922,
+  934, 6, 3, 717, 1, 3, 143, 1, 1769, 14, 12051, 7862, 8, 4, 107, 1314, 5914, 30, 5, 2, 12, 1,
+  10327, 36, 651, 4, 188, 139,
 ]
 
 test "each order has as many answers as were counted another way" {

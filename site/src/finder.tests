@@ -6,8 +6,8 @@ test "words that the fern could sprout now come first, and more copies lead" {
   found = words_holding(:l, fern_of("FERN EEL REED"))
   expect spellings(found.near)
     == "DELL RILL EEL ELDER ELM FENNEL FLAX FLUFF LAUREL LILY NETTLE REEL"
-  expect spellings(found.far[..6]) == "GULL HOLLY KNOLL QUILL WILLOW ALDER"
-  expect found.near.size + found.far.size == 49
+  expect spellings(found.far[..7]) == "AZOLLA GULL HOLLY KNOLL QUILL WILLOW ALDER"
+  expect found.near.size + found.far.size == 50
 }
 
 test "a letter that hasn't sprouted by the last unfurling isn't in the fern" {
@@ -30,7 +30,7 @@ test "the finder agrees with a search of the list's text" (
   tiles = words.spell(fern.letters())
   var expected = List<Text>()
   for is_near in [true, false] {
-    for wanted in reverse 1..=5 {
+    for wanted in reverse 1..=6 {
       for spelling in listed.words().list().sorted() {
         held = spelling[1..].split_text(letter.capital()).list().size - 1
         if held == wanted and tiles.has(spelling[0]) == is_near { expected.push(spelling) }

@@ -34,7 +34,7 @@ test "the finder keeps to the allowance, and choosing a word again takes it back
   expect chosen(tab) == ["R → REED", "G → GULL"] and tab.is_disabled("EEL")
 }
 
-test "a letter's six words come back when they're asked for, or the order turns" {
+test "a letter's own words come back when they're asked for, or the order turns" {
   tab = open_tab("/")
   for control in ["Word finder", "Words that hold L"] { tab.click(control) }
   tab.click(role(:tab, "Pick a letter"))
@@ -47,8 +47,8 @@ test "a wish's letter opens the finder, where a word can be chosen to fill the o
   tab = open_tab("/")
   tab.click(css(".wishes button", text: "L"))
   listed = found(tab)
-  expect listed.size == 49 and listed[..5] == ["DELL", "RILL", "EEL", "ELDER", "ELM"]
-  expect listed[11..13] == ["REEL", "GULL"] and tab.count(css(".near .choice")) == 12
+  expect listed.size == 50 and listed[..5] == ["DELL", "RILL", "EEL", "ELDER", "ELM"]
+  expect listed[11..14] == ["REEL", "AZOLLA", "GULL"] and tab.count(css(".near .choice")) == 12
   expect listed.has("LILY") and not listed.has("LEAF") and tab.is_disabled("DELL")
   expect tab.is_focused(css("#finds"))
   tab.click("REEL")

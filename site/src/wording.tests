@@ -30,7 +30,7 @@ fn as_read(shown: Str) -> Int {
 }
 
 test "a share is shown on the side of each limit that it's really on" {
-  total = each(1, 3, 20, 43, 1999, 2001, 20_000, 20_001, 13_060_694_016)
+  total = each(1, 3, 20, 43, 1999, 2001, 20_000, 20_001, 13_060_694_016, 96_889_010_407)
   for limit in 0..=100 by 5 {
     nearest = total * limit / 100
     for count in max(nearest - 1, 0)..=min(nearest + 1, total) {

@@ -35,16 +35,16 @@ pub fn Letter.capital(self) -> Text {
   @name.upper_ascii()
 }
 
-pub const longest_word = 6
+pub const longest_word = 7
 
 pub type Word { pub readonly letters: List<Letter> }
   claim 2 <= @letters.size <= longest_word
   claim listed.has(@letters)
 
 const spellings = """
-  ASH ARUM ACORN ALDER ACACIA AZALEA
-  BEE BUD BULB BIRCH BRIAR BAOBAB
-  CEDAR COCOA CRESS CACTUS CLOVER CROCUS
+  ASH ARUM ACORN ALDER ACACIA AZALEA AZOLLA
+  BEE BUD BULB BIRCH BRIAR BAOBAB BRACKEN
+  CEDAR COCOA CRESS CACTUS CLOVER CROCUS CROZIER
   DEW DEER DELL DODO DAISY DAMSON
   EEL ELM EARTH EGRET EIDER ELDER
   FIR FERN FLAX FLUFF FROND FENNEL
@@ -57,10 +57,10 @@ const spellings = """
   MIST MOON MOSS MAPLE MEADOW MIMOSA
   NUT NEST NEWT NOON NECTAR NETTLE
   OAK OWL OLIVE ONION OTTER ORCHID
-  PEAT PINE POOL PETAL POPPY PEPPER
+  PEAT PINE POOL PETAL PINNA POPPY PEPPER
   QUAIL QUILL QUARTZ QUINCE QUINOA QUIVER
-  RAIN REED REEL RILL ROOT RIVER
-  SEED STEM SEDGE SISAL SPORE SORREL
+  RAIN REED REEL RILL ROOT RIVER RACHIS
+  SEED STEM SEDGE SISAL SORUS SPORE SORREL
   TREE TUFT TWIG THORN TROUT TULIP
   URN UMBEL UMBER UNFURL UPLAND URCHIN
   VALE VINE VOLE VETCH VELVET VIOLET

@@ -24,3 +24,4 @@ WEED WOOD WREN WATER WHORL WILLOW
 XYST XENIA XENON XERIC XYLEM XYLOSE
 YAM YEW YOLK YEAST YUCCA YARROW
 ZEST ZINC ZAMIA ZEBRA ZEPHYR ZINNIA
+AZOLLA BRACKEN CROZIER PINNA RACHIS SORUS
