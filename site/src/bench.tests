@@ -41,3 +41,13 @@ test "a word is marked as unused once its letter has gone" {
   expect tab.texts(css(".idle")) == ["L → LILY"]
   expect tab.is_visible("There’s no L in this fern yet.")
 }
+
+test "in an order, RACHIS replaces REED, and BRACKEN has to wait for a spare word" {
+  tab = open_tab("/")
+  tab.click("RACHIS")
+  expect chosen(tab) == ["E → EEL", "R → RACHIS"]
+  expect tab.has_text(css(".caption"), ": 37 leaves") and tally(tab)[..3] == ["L", "40.5%", "15"]
+  expect not tally(tab).has("D") and tab.is_disabled("Press this fern")
+  tab.click("Letter B")
+  expect tab.is_disabled("BRACKEN")
+}

@@ -101,3 +101,62 @@ test "a fern that's pressed here fills no order, and can be discarded and brough
   tab.click("Undo")
   expect tab.count(css(".herbarium li")) == 1
 }
+
+fn words_for(tab: BrowserTab, letter: Str) -> Text {
+  tab.click("Letter {letter}")
+  tab.texts(css(".choice")).join(" ")
+}
+
+test "the fern lover's words take their places among their letters' words" {
+  set_time_limit(120s)
+  tab = open_tab("/")
+  tab.click("Greenhouse")
+  expect words_for(tab, "P") == "PEAT PINE POOL PETAL PINNA POPPY PEPPER"
+  expect words_for(tab, "S") == "SEED STEM SEDGE SISAL SORUS SPORE SORREL"
+  expect words_for(tab, "B") == "BEE BUD BULB BIRCH BRIAR BAOBAB BRACKEN"
+  expect words_for(tab, "E") == "EEL ELM EARTH EGRET EIDER ELDER"
+}
+
+test "a fern of BRACKEN is counted, kept, helped by the finder, pressed and linked like any other" {
+  set_time_limit(120s)
+  tab = open_greenhouse("")
+  tab.type("Seed", "BR")
+  expect tab.texts(role(:option)) == ["BRIAR", "BRACKEN"]
+  for control in [role(:option, "BRACKEN"), "Clear words"] { tab.click(control) }
+  tab.type("Unfurlings", "4")
+  for control in ["Letter C", "CROZIER", "Letter R", "RACHIS", "Letter A", "AZOLLA"] {
+    tab.click(control)
+  }
+
+  for _ in 0..2 {
+    expect caption(tab) == "After 4 unfurlings: 320 leaves and 137 buds"
+    expect tab.texts(css(".tally tbody td")).chunks(3).map(row => "{row[2]} {row[0]}").join(", ")
+      == "76 L, 58 O, 58 Z, 48 I, 28 H, 28 S, 21 E, 1 B, 1 K, 1 N"
+    tab.reload()
+    tab.click("Greenhouse")
+  }
+
+  for control in ["Word finder", "Words that hold Z"] { tab.click(control) }
+  expect tab.texts(css(".near .choice")) == ["AZALEA", "AZOLLA", "CROZIER", "HAZEL"]
+  expect tab.texts(css(".far .choice")) == ["QUARTZ"]
+
+  for control in ["Press this fern", "Copy link"] { tab.click(control) }
+  (_, query) = (try tab.copied()).cut('?')
+  for shown in [tab, open_tab("/?{try query}", browser: "friend")] {
+    expect shown.texts(css("dialog h2")) == ["Brackenopteris crozierifolia var. rachisata"]
+    expect shown.texts(css("dialog li"))[..2]
+      == ["BRACKEN, with CROZIER, RACHIS and AZOLLA", "320 leaves after 4 unfurlings"]
+  }
+}
+
+test "Surprise me draws on words that no order was derived from" {
+  set_time_limit(120s)
+  tab = open_greenhouse("FERN-0")
+  var drawn = ""
+  for _ in 0..20 {
+    tab.click("Surprise me")
+    drawn.add("{tab.value("Seed")} {tab.texts(css(".chosen li")).join(" ")} ")
+  }
+
+  expect ["AZOLLA", "BRACKEN", "CROZIER", "PINNA", "RACHIS", "SORUS"].any(it => drawn.contains(it))
+}

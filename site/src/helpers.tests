@@ -30,3 +30,4 @@ pub fn open_with_notebook(text: Str) -> BrowserTab {
 }
 
 pub const largest = "ACACIA ACACIA CACTUS ICICLE LAUREL SORREL UNFURL RIVER EIDER"
+pub const largest_with_crozier = "ACACIA ACACIA CROZIER ICICLE RACHIS ZAMIA LAUREL HAZEL EARTH"

@@ -44,6 +44,9 @@ expect followed(29, "ZINC") == "2 +EARTH, 1 +PEPPER, EARTH PEPPER ZINC"
 expect followed(40, "ZINC QUAIL JAY KELP")
   == "8 -JAY, 7 -KELP, 6 -QUAIL, 5 -ZINC, 4 +ARUM, 3 +BEE, 2 +IVY, 1 +ROOT, ARUM BEE IVY ROOT"
 
+// Without SORUS, this order would take four words.
+expect followed(45, "LOTUS OWL") == "1 +SORUS, LOTUS OWL SORUS"
+
 // The slow model: how many changes each possible draft is from filling an order, found by making
 // changes one at a time. Any change can be undone by another, so it can start from the full ones.
 fn walk_back(sent: Order, drafts: [Fern]) -> Map<Text, Int> {

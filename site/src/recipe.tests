@@ -12,3 +12,10 @@ test "a recipe that breaks a rule is refused" {
   expect read("FERN-4-EEL-ELM") is none
   expect read("FERN-4-ASH-BEE-DEW-EEL-FIR-IVY-JAY-NUT-OAK") is none
 }
+
+test "every word reads back, both as a seed and as its letter's word" {
+  for word in words.all {
+    grown = Fern(word, 4, most_words).with_words([word])
+    expect read(write(grown)) == grown
+  }
+}

@@ -23,7 +23,7 @@ test "a link shows a friend the same specimen, which they can plant" {
 }
 
 test "a damaged link is explained, and the game goes on" {
-  tab = open_tab("/?fern=FERN-4-EEL-ELM")
+  tab = open_tab(each("/?fern=FERN-4-EEL-ELM", "/?fern=FERN-4-BRACKET"))
   expect tab.is_visible("That link doesn’t describe a fern that can be grown.")
   expect tab.count(css("dialog")) == 0 and tab.is_visible("Order 1 of 100")
 }

@@ -1,4 +1,4 @@
-import ./helpers { fern_from, fern_of, largest }
+import ./helpers { fern_from, fern_of, largest, largest_with_crozier }
 
 type Shallow = Int where 0 <= it <= 4
 
@@ -58,7 +58,7 @@ test "a frond's word reads downward from its tip" {
 }
 
 test "a fern with billions of tips is sketched with a few thousand marks" {
-  fern = fern_of(largest, unfurlings: 12)
+  fern = fern_of(each(largest, largest_with_crozier), unfurlings: 12)
   marks = of(fern, 12.0, fit(fern, frame), Lens { window: frame, detail: fine_detail }).marks
   expect 1000 < marks.size < 30_000 and marks.any(mark => mark.kind == :tuft)
 }
