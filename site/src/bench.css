@@ -29,3 +29,8 @@
   .bench > :global(.sheet) { position: relative; top: 0; height: 26rem; }
   .panel { gap: 0.75rem; }
 }
+
+/* On the narrowest phones, the longest words need some of the margin. */
+@media (max-width: 22rem) {
+  .panel { padding-inline: 0.7rem; }
+}

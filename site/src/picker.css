@@ -2,10 +2,10 @@
 .chosen li {
   display: flex;
   align-items: center;
-  gap: 0.2rem;
+  gap: 0.1rem;
   height: 2rem;
   margin: 0;
-  padding-left: 0.55rem;
+  padding-left: 0.5rem;
   border: 1px solid var(--rule);
   border-radius: 1rem;
   background: var(--slip);
@@ -14,8 +14,11 @@
 }
 .chosen .vacant { border: 1px dashed #b9ad8a; background: none; }
 .chosen .idle > :global(span) { opacity: 0.5; text-decoration: line-through; }
-.chosen button { display: grid; place-items: center; width: 1.6rem; height: 100%; margin-left: auto; color: var(--faded); }
+.chosen button { display: grid; place-items: center; width: 1.5rem; height: 100%; margin-left: auto; color: var(--faded); }
 .chosen button:hover { color: var(--rust); }
+/* Words are set close, so that seven letters fit on a narrow phone, in a wide typeface too. */
+.chosen :global(.letters) { letter-spacing: 0.01em; }
+.choice :global(.letters) { letter-spacing: 0.03em; }
 .arrow { color: var(--faded); }
 
 .tiles { display: grid; grid-template-columns: repeat(9, 1fr); gap: 3px; }

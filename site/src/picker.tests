@@ -1,4 +1,4 @@
-import test_tabs { BrowserTab, css, open_tab, role }
+import test_tabs { BoundingBox, BrowserTab, css, open_tab, role }
 
 import ./helpers { open_with_notebook }
 
@@ -80,5 +80,41 @@ test "in any window, a wish's letter brings the finder's first word into view" {
       expect first.y >= 0.0 and first.y + first.height <= bottom
       expect not tab.overflows_horizontally(css("html"))
     }
+  }
+}
+
+// Whether the first box has the second inside it, with room to spare at each side.
+fn holds(outer: BoundingBox, inner: BoundingBox, room: F64) -> Bool {
+  outer.x + room <= inner.x
+    and inner.x + inner.width <= outer.x + outer.width - room
+    and outer.y <= inner.y
+    and inner.y + inner.height <= outer.y + outer.height
+}
+
+fn expect_whole(tab: BrowserTab, slips: Str) {
+  panel = tab.bounding_box(css(".words"))
+  boxes = tab.bounding_boxes(css(slips))
+  spellings = tab.bounding_boxes(css("{slips} > .letters:last-of-type"))
+  expect boxes.size > 0 and spellings.size == boxes.size
+  for i, box in boxes {
+    expect panel.x + 10.0 <= box.x and box.x + box.width <= panel.x + panel.width - 10.0
+    expect holds(box, spellings[i], 4.0)
+  }
+
+  expect not tab.overflows_horizontally(css(".chosen"))
+}
+
+test "the longest words are whole in Your words, among a letter's choices and in the finder" {
+  set_time_limit(120s)
+  tab = open_with_notebook(
+    `{"greenhouse": "BRACKEN-1-CROZIER-BRACKEN-RACHIS-AZOLLA-MEADOW-PINNA-SORUS"}`
+  )
+  tab.set_reduced_motion(true)
+  tab.resize(each(320, 360, 1280), 800)
+  tab.click("Greenhouse")
+  expect_whole(tab, ".chosen li:not(.vacant)")
+  for control in ["Letter B", "Letter C", "Word finder", "Words that hold R"] {
+    tab.click(control)
+    expect_whole(tab, ".choice")
   }
 }

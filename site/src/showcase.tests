@@ -82,3 +82,16 @@ test "a specimen's picture depends on its count of hints" {
   pictures = ["3", "3", "4"].map(hints => picture_with(hints))
   expect pictures[0] == pictures[1] and pictures[0] != pictures[2]
 }
+
+test "on a narrow phone, a label has its longest words whole" {
+  tab = open_tab("/?fern=BRACKEN-4-CROZIER-RACHIS-AZOLLA")
+  tab.resize(320, 560)
+  for part in ["dialog", "dialog h2", "dialog ul"] {
+    expect not tab.overflows_horizontally(css(part))
+  }
+
+  for part in ["dialog canvas", "dialog h2", "dialog ul"] {
+    box = tab.bounding_box(css(part))
+    expect box.x >= 0.0 and box.x + box.width <= 320.0
+  }
+}
