@@ -43,6 +43,7 @@ The brief in SPEC.md leaves these open, so they were decided here or in a ticket
   for pleasure. The herbarium shows one specimen for each order, and one for each other fern.
 - If an order is filled again with another fern, the earlier one stays, as grown for pleasure.
 - The same words in another sequence make another specimen, with its own name and recipe.
+- On a specimen's label, a list of words that's too wide for one line takes two.
 - All tabs share the open order, so turning to another order turns every tab.
 - A bad field in the saved notebook costs only itself: a specimen with a bad date loses its date, and
   the rest is kept. Text that isn't a JSON object is silently set aside as "notebook.unread" at the

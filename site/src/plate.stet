@@ -73,14 +73,29 @@ fn label(pen: CanvasRenderingContext2D, pressed: Specimen) {
 
   pen.fill_style = ink
   (x, width) = (label_frame.middle().x, label_frame.width() - 24.0)
-  pen.font = "italic 20px {paint.serif}"
-  lines = particulars(pressed)
-  (title, first, spacing) = if lines.size <= 3 { (24.0, 49.0, 17.0) } else { (20.0, 41.0, 15.0) }
-  pen.fill_text(pressed.name(), x, label_frame.top + title, width)
   pen.font = "13px {paint.serif}"
+  var lines = particulars(pressed)
+
+  // A line that's too wide gets squeezed, so a long list of words takes two. There's only room for
+  // four lines, but a label that has four already is for an order, which allows few words.
+  if lines.size < 4 and pen.measure_text(lines[0]).width > width {
+    lines = halves(lines[0]) + lines[1..]
+  }
+
+  (title, first, spacing) = if lines.size <= 3 { (24.0, 49.0, 17.0) } else { (20.0, 41.0, 15.0) }
   for i, line in lines {
     pen.fill_text(line, x, label_frame.top + first + spacing * F64(i), width)
   }
+
+  pen.font = "italic 20px {paint.serif}"
+  pen.fill_text(pressed.name(), x, label_frame.top + title, width)
+}
+
+// Breaks a line between two of its words, with as many before the break as after, or one more.
+fn halves(line: Str) -> List<Text> {
+  parts = line.words().list()
+  middle = parts.size.ceil_div(2)
+  [parts[..middle].join(" "), parts[middle..].join(" ")]
 }
 
 // The lines of a label that go under the name.
