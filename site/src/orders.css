@@ -19,20 +19,6 @@ cite { display: block; margin-top: 0.3rem; color: var(--faded); font-size: 0.9re
 .wishes small { color: var(--rust); font-size: 0.9rem; font-style: italic; }
 .wishes .met small { color: var(--green); }
 
-/* A letter in a wish is a small tile, which opens the word finder. */
-.named {
-  display: inline-grid;
-  place-items: center;
-  width: 1.5rem;
-  height: 1.5rem;
-  margin: -0.15rem 0;
-  border: 1px solid #b9ad8a;
-  border-radius: 45% 3px;
-  background: var(--slip);
-}
-.named:hover { border-color: var(--green); background: #eef3d8; }
-.named :global(.letters) { letter-spacing: 0; }
-
 .mark {
   grid-row: span 2;
   display: grid;

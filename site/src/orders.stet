@@ -8,6 +8,7 @@ import ./collectors
 import ./fern { Fern }
 import ./lettering { Letters }
 import ./order { Order }
+import ./phrase { Phrase }
 import ./picker
 import ./postbag { OrderNumber }
 import ./saved
@@ -127,18 +128,7 @@ view Wishes(sent: Order, draft: Fern, on.pick: Letter) {
 
 view Wording(asked: Wish, on.pick: Letter) {
   <b>
-    for i, piece in wording.pieces(asked) key i {
-      match piece {
-        :text(text) => "{text}"
-        :letter(letter) => <button
-          class="plain named"
-          data-tip="Find words that hold {letter.capital()}"
-          on.click={on.pick(letter)}
-        >
-          <Letters letters={[letter]}/>
-        </button>
-      }
-    }
+    <Phrase pieces={wording.pieces(asked)} tip="Find words that hold" on.pick={on.pick(value)}/>
   </b>
 }
 
