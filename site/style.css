@@ -77,7 +77,7 @@ body { background: #17271f; }
 /* A control that gets the focus is scrolled clear of an order's reminder. */
 @media (max-width: 66rem) {
   html { scroll-padding-bottom: 5rem; }
-  html:has(.reminder .hint) { scroll-padding-bottom: 8.5rem; }
+  html:has(.reminder .hint) { scroll-padding-bottom: 9rem; }
 }
 
 @media (max-width: 44rem) {

@@ -3,9 +3,11 @@ import worker
 
 import ./fern { Fern }
 import ./hint { Hint }
+import ./phrase { Phrase }
 import ./postbag { OrderNumber }
 import ./saved
-import ./wording
+import ./wording { Piece }
+import ./words { Letter }
 
 data Solved { draft: Fern, found: Hint? }
 
@@ -17,8 +19,8 @@ live draft = saved.book.draft(@number)
 live askings = saved.book.askings(@number)
 live is_waiting = @askings > 0 and @solved.get(@number)?.draft != @draft
 
-pub live told: List<Text> = if @is_waiting {
-  ["Looking for the nearest fern…"]
+pub live told: List<List<Piece>> = if @is_waiting {
+  [[:text("Looking for the nearest fern…")]]
 } else if @solved.get(@number)?.found is some(found) {
   wording.telling(found)[..@askings]
 } else {
@@ -38,7 +40,7 @@ task solve {
 }
 
 // This takes the focus when its button goes.
-pub view Advice() {
+pub view Advice(on.pick: Letter) {
   var presses = 0
 
   fn ask() {
@@ -62,7 +64,11 @@ pub view Advice() {
       <small>"Hints asked: {saved.book.hints_asked(@number).with_commas()}"</small>
     </p>
     <div class="told" role="status" aria-atomic="false" style.min-height="{@askings}lh">
-      for line in @told { <p>{line}</p> }
+      for i, line in @told key i { <p><Line pieces={line} on.pick={on.pick(value)}/></p> }
     </div>
   </div>
+}
+
+pub view Line(pieces: [Piece], on.pick: Letter) {
+  <Phrase pieces={pieces} tip="Show the words for" on.pick={on.pick(value)}/>
 }

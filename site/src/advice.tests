@@ -183,3 +183,54 @@ test "in a short window, the last hint is scrolled into view, however quickly it
   (panel, last) = (tab.bounding_box(css(".brief")), tab.bounding_box(css(".told p:last-child")))
   expect last.y + last.height <= panel.y + panel.height
 }
+
+test "a hint's letter opens its own words in place of the finder, and changes nothing else" {
+  set_time_limit(120s)
+  (width, place) = each((1280, ".told"), (320, ".reminder .hint"))
+  tab = open_tab("/")
+  tab.set_reduced_motion(true)
+  tab.resize(width, 560)
+  tab.click(css(".wishes button", text: "L"))
+  ask(tab, times: 2)
+  before = shown(tab)
+  expect before == ["1 change from filling this order.", "Look at the letter R.", "Hints asked: 2"]
+  notebook = tab.stored(:unsent, "notebook")
+
+  letter = css("{place} button", text: "R")
+  for by_keyboard in [false, true] {
+    expect tab.is_visible(css(".finds"))
+    if by_keyboard { tab.press_in(letter, "enter") } else { tab.click(letter) }
+    expect tab.texts(css(".choice")) == ["RAIN", "REED", "REEL", "RILL", "ROOT", "RIVER", "RACHIS"]
+    expect tab.texts(css(".chosen li")) == ["E → EEL", "R → REED"]
+    expect shown(tab) == before and tab.stored(:unsent, "notebook") == notebook
+    bottom = if width == 320 { tab.bounding_box(css(".reminder")).y } else { 560.0 }
+    expect tab.bounding_boxes(css(".choice")).all(box => 0.0 <= box.y <= bottom - box.height)
+    expect tab.is_focused(css("#sprouts-title"))
+    tab.press("tab")
+    expect tab.is_focused("RAIN")
+
+    // The next pick has another letter to turn from.
+    for control in ["Letter N", "Word finder"] { tab.click(control) }
+  }
+}
+
+test "in any window, a hint's letter brings all of its words into view" {
+  set_time_limit(120s)
+
+  // This has a long wish and a long hint, so its bar is as tall as any.
+  tab = open_order(21, "AZALEA-6-ZINC-LEAF")
+  ask(tab, times: 3)
+  expect shown(tab)[1] == "Look at the letter C."
+  for (width, height) in [(320, 560), (640, 400), (1000, 480), (1280, 480)] {
+    tab.resize(width, height)
+    for place in if width < 1280 { [".told", ".reminder .hint"] } else { [".told"] } {
+      tab.click("Word finder")
+      tab.focus(css(".wishes li:first-child button"))
+      tab.click(css("{place} button"))
+      bottom = if width < 1280 { tab.bounding_box(css(".reminder")).y } else { F64(height) }
+      boxes = tab.bounding_boxes(css(".choice"))
+      expect boxes.size == 7 and boxes.all(box => box.y >= 0.0 and box.y + box.height <= bottom)
+      expect not tab.overflows_horizontally(css("html"))
+    }
+  }
+}

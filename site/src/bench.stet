@@ -5,10 +5,15 @@ import ./sheet { Sheet }
 import ./tally { Tally }
 import ./words { Letter }
 
-// The children say what the fern is for. The word finder is open while a letter is `sought`.
-pub view Bench(fern: Fern, edit sought: Letter?, children: view(), on.change: Fern) {
-  var letter: Letter = first_letter(fern)
-
+// The children say what the fern is for. The word finder is open while a letter is `sought`, and
+// otherwise the words for `letter` are.
+pub view Bench(
+  fern: Fern,
+  edit letter: Letter,
+  edit sought: Letter?,
+  children: view(),
+  on.change: Fern,
+) {
   task follow_seed {
     restart on fern.seed
 
@@ -46,4 +51,4 @@ pub view Bench(fern: Fern, edit sought: Letter?, children: view(), on.change: Fe
   </div>
 }
 
-fn first_letter(fern: Fern) -> Letter { (fern.words.last() else fern.seed).initial() }
+pub fn first_letter(fern: Fern) -> Letter { (fern.words.last() else fern.seed).initial() }

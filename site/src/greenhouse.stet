@@ -14,6 +14,7 @@ import ./words { Letter, Word }
 pub view Greenhouse() {
   live growing = saved.book.greenhouse_fern()
   var pressed: Specimen? = none
+  var letter = bench.first_letter(@growing)
   var sought: Letter? = none
 
   fn plant(next: Fern) {
@@ -25,7 +26,7 @@ pub view Greenhouse() {
     plant(wild.fern(words.all, 4, @growing.unfurlings, edit rng))
   }
 
-  <Bench fern={@growing} sought={edit @sought} on.change={plant(value)}>
+  <Bench fern={@growing} letter={edit @letter} sought={edit @sought} on.change={plant(value)}>
     <section>
       <h2>"The greenhouse"</h2>
       <p>"Nobody is waiting for this one. Use up to {most_words} words, and let it run wild."</p>

@@ -8,7 +8,8 @@ fn draft_of(number: OrderNumber, spellings: Str) -> Fern {
 }
 
 fn told(number: OrderNumber, spellings: Str) -> Text? {
-  wording.telling(try find(order_numbered(number), draft_of(number, spellings))).join(" ")
+  lines = wording.telling(try find(order_numbered(number), draft_of(number, spellings)))
+  lines.map(line => wording.joined(line)).join(" ")
 }
 
 // Each hint that's given on the way, such as "2 +EARTH", and then the words that are left.

@@ -50,7 +50,7 @@ cite { display: block; margin-top: 0.3rem; color: var(--faded); font-size: 0.9re
 .reminder i { display: block; color: var(--rust); }
 .reminder > :last-child { flex: none; }
 .reminder > :is(span, b):not(:last-child) { flex: 1; }
-.hint { width: 100%; margin: 0.2rem 0 0.3rem; padding-left: 0.5rem; border-left: 3px solid var(--gold); }
+.hint { width: 100%; margin: 0.2rem 0 0.3rem; padding-left: 0.5rem; border-left: 3px solid var(--gold); line-height: 1.45; }
 .hint span { display: inline-block; }
 
 @media (max-width: 66rem) {

@@ -23,6 +23,7 @@ pub view Orders() {
   live sent = postbag.order_numbered(@number)
   live draft = saved.book.draft(@number)
   var pressed: Specimen? = none
+  var letter = bench.first_letter(@draft)
   var sought: Letter? = none
 
   task close_finder {
@@ -42,21 +43,38 @@ pub view Orders() {
     Window.focus("order-title")
   }
 
-  fn look_for(letter: Letter) {
-    @sought = letter
+  fn look_for(picked: Letter) {
+    @sought = picked
     picker.go_to_finder()
   }
 
-  <Bench fern={@draft} sought={edit @sought} on.change={saved.keep_draft(@number, value)}>
+  fn look_at(picked: Letter) {
+    @letter = picked
+    @sought = none
+    picker.go_to_sprouts()
+  }
+
+  <Bench
+    fern={@draft}
+    letter={edit @letter}
+    sought={edit @sought}
+    on.change={saved.keep_draft(@number, value)}
+  >
     <Pager number={@number}/>
     <Request number={@number} sent={@sent}/>
     <Wishes sent={@sent} draft={@draft} on.pick={look_for(value)}/>
     <button class="primary press" disabled={not @sent.is_filled_by(@draft)} on.click={press()}>
       "Press this fern"
     </button>
-    <Advice/>
+    <Advice on.pick={look_at(value)}/>
   </Bench>
-  <Reminder sent={@sent} draft={@draft} on.pick={look_for(value)} on.press={press()}/>
+  <Reminder
+    sent={@sent}
+    draft={@draft}
+    on.pick={look_for(value)}
+    on.pick_hinted={look_at(value)}
+    on.press={press()}
+  />
   if @pressed is some(shown) {
     <Showcase specimen={shown} on.close={@pressed = none}>
       if saved.book.next_unfilled(@number) is some(next) {
@@ -134,14 +152,16 @@ view Wording(asked: Wish, on.pick: Letter) {
 
 // On a small screen the order scrolls out of sight, so the hint and the first wish that's missed
 // stay in view.
-view Reminder(sent: Order, draft: Fern, on.pick: Letter, on.press) {
+view Reminder(sent: Order, draft: Fern, on.pick: Letter, on.pick_hinted: Letter, on.press) {
   live census = Census.of(draft)
   live missed = sent.wishes.filter(it => not it.is_met_by(@census))
 
   <div class="reminder">
     if not advice.told.is_empty() {
       <p class="hint">
-        for line in advice.told { <span>{line}</span> " " }
+        for i, line in advice.told key i {
+          <span><advice.Line pieces={line} on.pick={on.pick_hinted(value)}/></span> " "
+        }
       </p>
     }
     if @missed.first() is some(asked) {

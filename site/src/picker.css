@@ -51,6 +51,8 @@
 .way > section { margin-top: 1rem; }
 
 #your-words { scroll-margin-top: 1.1rem; }
+#sprouts { scroll-margin-bottom: 0.6rem; }
+#sprouts-title { outline: none; }
 /* When the finder's heading is scrolled into view, its first words come too. */
 #finds { outline: none; scroll-margin-bottom: 7rem; }
 .finds h3 { margin: 0.7rem 0 0.3rem; color: var(--faded); font-size: 0.9rem; font-weight: 600; letter-spacing: 0; }

@@ -53,6 +53,13 @@ pub fn go_to_finder() {
   Window.scroll_into_view("finds")
 }
 
+// So may a letter's own words, which are few enough to be brought into view together.
+pub fn go_to_sprouts() {
+  Window.focus("sprouts-title")
+  Window.scroll_to("your-words")
+  Window.scroll_into_view("sprouts")
+}
+
 view Tiles(fern: Fern, picked: Letter, label: Str, on.select: Letter) {
   live sprouted = fern.letters()
 
@@ -73,8 +80,8 @@ view Tiles(fern: Fern, picked: Letter, label: Str, on.select: Letter) {
 }
 
 view Sprouts(fern: Fern, letter: Letter, on.toggle: Word) {
-  <section>
-    <h2>"{letter.capital()} grows into…"</h2>
+  <section id="sprouts">
+    <h2 id="sprouts-title" tabindex="-1">"{letter.capital()} grows into…"</h2>
     <Choices
       fern={fern}
       offered={words.starting_with(letter)}

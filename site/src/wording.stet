@@ -14,8 +14,8 @@ pub fn share(count: Int, total: Int) -> Text {
   if tenths % 50 == 0 { "over {tenths / 10}%" } else { "{tenths / 10}.{tenths % 10}%" }
 }
 
-// The letters that a wish names are kept apart from the rest of its words, so that they can be
-// picked.
+// The letters that a wish or a hint names are kept apart from the rest of its words, so that they
+// can be picked.
 pub type Piece = text(Text) | letter(Letter)
 
 pub fn pieces(asked: Wish) -> List<Piece> {
@@ -34,8 +34,10 @@ fn about(amount: Str, letter: Letter) -> List<Piece> {
   [:text(amount), :letter(letter), :text(" leaves")]
 }
 
-pub fn request(asked: Wish) -> Text {
-  pieces(asked)
+pub fn request(asked: Wish) -> Text { joined(pieces(asked)) }
+
+pub fn joined(line: [Piece]) -> Text {
+  line
     .map(piece => match piece {
       :text(text) => text
       :letter(letter) => letter.capital()
@@ -58,11 +60,17 @@ pub fn standing(asked: Wish, census: Census) -> Text {
 }
 
 // What a hint tells at each asking.
-pub fn telling(found: Hint) -> List<Text> {
-  (letter, word) = (found.word.initial().capital(), found.word.spelling())
+pub fn telling(found: Hint) -> List<List<Piece>> {
+  (letter, word) = (found.word.initial(), found.word.spelling())
+  change = if found.is_taking_back {
+    "Take back {word}."
+  } else {
+    "Give {letter.capital()} the word {word}."
+  }
+
   [
-    "{found.changes_left.with_noun("change")} from filling this order.",
-    "Look at the letter {letter}.",
-    if found.is_taking_back { "Take back {word}." } else { "Give {letter} the word {word}." },
+    [:text("{found.changes_left.with_noun("change")} from filling this order.")],
+    [:text("Look at the letter "), :letter(letter), :text(".")],
+    [:text(change)],
   ]
 }
