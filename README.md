@@ -91,6 +91,10 @@ The brief in SPEC.md leaves these open, so they were decided here or in a ticket
   them itself, and pauses while it does.
 - A release from before hints were counted drops the counts when it saves, whether after a rollback or
   in a tab that was left open. Its specimens stay, and say nothing about hints.
+- A release from before the six later words can't read a fern that has one. It refuses the link, keeps
+  the specimen without showing it, and shows the starting fern in place of the draft or the greenhouse's.
+- Since hints are worked out again, one that was showing before those words came may now name a
+  different change, or a smaller number. Its count is the same.
 
 ## What's checked
 
@@ -146,8 +150,14 @@ order asks is only tested.
 **Only tested:**
 
 - That all hundred orders have the seed, unfurlings, allowance and wishes that they were first
-  sent with, and that none can be filled with a single word. The build derives them, so it can't
-  finish unless they all get made.
+  sent with, and that none can be filled with a single word, even a later one. The build derives
+  them, so it can't finish unless they all get made.
+- Which words are in the list, their sequence under each letter, and that Surprise me can draw the
+  later ones.
+- That picking a hint's letter opens its words, brings them into view and leaves the saved notebook
+  as it was.
+- That the longest words are whole at 320 pixels wide, and that a label's long list takes two lines.
+  The tests see only the typeface that their browser has, which was Liberation Serif.
 - That the controls call the proved functions, that each wish is worded as it's judged, that the page
   shows the right figures, and that a share is never shown on the wrong side of a limit.
 - Which change a hint names when several would do. It's proved to be the first by the code's own
@@ -155,7 +165,7 @@ order asks is only tested.
 - The sequence of the finder's words, the wording of hints and counts, and that a hint stays until
   its words change and is never shown for others.
 - That a hint comes within two seconds has only been timed by hand. The search runs in a worker, and
-  over all hundred orders in Chromium, the slowest took about 0.7 s.
+  over all hundred orders in Chromium, the slowest took under a second.
 - That the rest of the herbarium runs from newest to oldest, and that Undo puts a specimen back where
   it was. If others have been discarded or pressed again since, it may be a place or so out.
 - What's recovered from a damaged notebook, that an earlier release's is carried on, and that two tabs
@@ -179,7 +189,7 @@ It's all in site/src.
 | Help | finder finds words, answers finds every fern that fills an order, and hint picks the nearest |
 | Drawing | sketch lays a fern out, paint puts it on a canvas, and plate presses it |
 | State | saved |
-| Views | app, the rooms orders, greenhouse and herbarium, the bench and picker that the first two share, and advice, which shows hints |
+| Views | app, the rooms orders, greenhouse and herbarium, the bench and picker that the first two share, advice, which shows hints, and phrase, for the letters that can be picked in wishes and hints |
 
 It uses Stet's look, tabs, dialog, toasts, tooltips, combobox, icons, data_table and gestures.
 From extra/zoomable it takes only the buttons, since its frame enlarges a finished picture, and a
