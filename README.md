@@ -112,19 +112,20 @@ The brief in SPEC.md leaves these open, so they were decided here or in a ticket
 - Every order is filled by the fern that it was derived from (order.stet).
 - A fern's recipe, which is what's saved or put in a link, reads back with the same seed, unfurlings
   and words. Two ferns have one recipe just when those are the same, with the words in the same
-  order (recipe.stet).
-- The finder lists just the words that hold the letter after their first, in two groups that agree
-  with the letters that the tiles are drawn from (finder.stet).
-- There's a hint just when a draft doesn't fill its order, and working it out always ends. If it says
-  N changes, no shorter run of choices fills the order. The change that it names is allowed, and the
-  next hint then says one fewer, until the order is filled after N (hint.stet, hint_lemmas.stet).
-  That covers every fern that fills the order, since the search misses none (answers.stet).
+  sequence (recipe.stet).
+- The finder lists just the words that hold the letter after their first, grouped by whether their
+  first letter is in the fern (finder.stet). Working out which letters are in the fern is only tested.
+- A hint is always found for a draft, which is the player's fern for an order, unless it already fills
+  the order. If the hint says N changes, there's no way to fill the order in fewer. The change that it
+  names is allowed, and the next hint then says one fewer, until the order is filled after N
+  (hint.stet, hint_lemmas.stet, answers.stet).
 
-And for every notebook, whatever was saved in it (notebook.stet):
+And for the notebook, which holds a player's saved work, once it has been read (notebook.stet):
 
 - A draft has its order's seed, unfurlings and allowance. Drafts and the greenhouse's fern come back
   with the words that were kept, and keeping one changes no other draft and no specimen.
-- Whatever replaces the greenhouse's fern keeps it to go back to, for the latest thousand changes.
+- A change to the greenhouse's fern keeps the earlier one to go back to, for the latest thousand
+  changes. Go back itself is the exception: the fern that it replaces isn't kept.
 - An order counts as filled just when a fern that's saved for it does fill it, and no change to the
   notebook makes it unfilled again. The next order that's offered is an unfilled one, if any is left.
 - Pressing for an order succeeds just when the fern fills it. What's pressed, for an order or for
@@ -134,18 +135,20 @@ And for every notebook, whatever was saved in it (notebook.stet):
 - Discarding removes only that fern's specimen, and never one that fills an order. Undo brings it back
   with its own date, unless the fern has been pressed again, and removes nothing.
 - The herbarium lists only what's saved. It has one specimen for each filled order and one for each
-  other fern, and it begins with the last one in the notebook.
-- A hint is offered just when fewer than three have been told and the draft doesn't fill its order.
-  Asking then tells one more and adds one to that order's count, unless that's already 2⁶³ − 1. It
-  changes no draft, no specimen and no other order's hints.
-- Nothing but asking changes a count, and it never goes down. A specimen that's pressed for an order
-  reads back with that order's count, and one that fills no order has none.
+  other fern, and it begins with the one that the notebook lists last.
+- A hint is offered just when the draft doesn't fill its order, and has had fewer than three since its
+  words last changed. That a new or changed draft gets all three is only tested.
+- Asking uses one of the three, and adds one to that order's count of hints, unless that's already
+  2⁶³ − 1. It changes no draft, no specimen and no other order's hints.
+- Nothing but asking changes an order's count of hints, and it never goes down. A specimen that's
+  pressed for an order reads back with that order's count, and one that fills no order has none.
 - A notebook's JSON reads back as the same notebook.
 
-**Where the proofs stop.** They're about these functions' answers, and assume that memory doesn't run
-out. None covers a view, the canvas, the browser's storage, or saved.stet, which joins the notebook to
-that storage. The proof that an order can be filled would hold even if it had no wishes, so what each
-order asks is only tested.
+**Where the proofs stop.** They cover the rules, and assume that memory doesn't run out. None covers
+what the page shows, what a click or a tap does, saving in the browser (saved.stet), or reading a
+damaged notebook. So damage, an older release or two tabs that save at once can still lose work or
+lower a count of hints, as The rules and Limits describe. The proof that an order can be filled would
+hold even if it had no wishes, so what each order asks is only tested.
 
 **Only tested:**
 
