@@ -62,3 +62,61 @@ These could hurt a player. README.md names all but the last two.
 - Damaged and huge hint counts, full storage, no worker, and killing the browser 1 s after a press.
 
 Not tried: other browsers, a real phone, a screen reader, and the page's first-choice typefaces.
+
+## 2027-01-09, at 3ec0ef9
+
+A second review, of what the first left out. It found two bugs, both in the drawing. Neither loses
+work or gives a wrong count. Everything here was seen on the built site, in Chromium. The code hasn't
+changed since the first review, so its findings are still open.
+
+### Bugs, worst first
+
+**1. A fern with no leaves, and no A in it, is painted as if it were covered in A leaves.**
+
+- Input: open `?fern=DEER-9-DEER-EIDER-REED-IRIS-SEED` in a window of 1280 × 800, and plant it.
+- Right answer: a fern in the colors of its own letters, D, E, I, R and S, as it is at 4 unfurlings.
+  Color is how the page shows which leaves a fern has, and this one has "0 leaves and 2,497,664 buds".
+- What it did: nearly all of the fern is in leaf shapes of A's gold, #9a7a1c, beside the words "There
+  are no leaves, only buds." So is its pressed specimen. The gold takes over by 6 unfurlings, and
+  magnifying it shows green, red and blue buds there.
+
+**2. An earlier unfurling can run off the top of the sheet.** This is slight.
+
+- Input: open `?fern=MOSS-12-MIST` at 1280 × 800, plant it, and click the 4 under the fern.
+- Right answer: the whole fern, since it isn't magnified.
+- What it did: the top of the highest I leaf is cut off, and Zoom out and Show all can't bring it
+  back. YEAST-12-STEM is cut at each of unfurlings 4 to 8. It happened on 2 of 150 random greenhouse
+  ferns, and on none of the hundred that the orders were derived from.
+
+### For the owner to decide
+
+README.md names none of these.
+
+- **If the browser's graphics process restarts, the pictures go blank.** I crashed it on purpose, and
+  30 s later the fern and the herbarium's thumbnail were still empty. The fern came back when it was
+  next redrawn, and the thumbnail only on leaving the herbarium and returning.
+- **Clicking the Seed field and pressing Enter changes the seed to ASH,** though the field says FROND
+  and nothing was typed. The list opens with its first word highlighted, and not the present seed.
+- **With larger text on a phone, Your words runs out of its panel.** Choose CROZIER and then BRACKEN,
+  at 320 pixels wide with a default font size of 20, or at 390 with 24. The button that takes back
+  BRACKEN is out of sight until the panel is scrolled sideways.
+- **In high-contrast mode, the open room's name is hard to read.** It's gold on cyan.
+- **One drag of the Unfurlings slider is many steps of Go back.** After a drag from 8 to 0, Go back
+  gave 1, and seven more steps were left.
+
+### Tried, with nothing wrong
+
+- 3,000 random clicks, shared between a desktop tab and a phone-sized one, with the animation on.
+  After each, both tabs' words, tallies, captions and counts agreed with the saved notebook and a
+  separate counter. No specimen went except by Discard, and no count of hints fell.
+- A tab brought back by the browser's Back button, and a frozen one, after another tab had saved.
+- Closing or reloading straight after a save, and a clock that's set back. Killing the browser after
+  a discard, and reopening a killed one at a link or in two tabs. Storage that's blocked altogether.
+- 1,101 specimens with 1,000 steps of Go back, where the longest pause was 0.3 s. Pressing the
+  hundredth order, and seven discards that were all undone.
+- Dates in six time zones and languages, from UTC−10 to UTC+14. Links with other parameters, and
+  Copy link on a site without HTTPS.
+- Pinches in three directions, a drag that ends off the canvas, the keyboard's focus after pressing
+  and discarding, phones held sideways, and the picker at 42 widths from 320 to 2,560 pixels.
+
+Not tried: other browsers, a real phone, a screen reader, and the page's first-choice typefaces.
