@@ -1,6 +1,6 @@
 import test_tabs { BrowserTab, css, open_tab, wait }
 
-import ./helpers { fern_of }
+import ./helpers { fern_of, open_with_notebook }
 
 with test_tabs
 
@@ -100,4 +100,47 @@ test "the wheel and a pinch both magnify the fern" {
   tab.finger_move(canvas, 350.0, 200.0, finger: 2)
   tab.cancel_touch()
   expect tab.texts(css(".power")) == ["×3"]
+}
+
+fn open_planted(recipe: Str) -> BrowserTab {
+  tab = open_tab("/?fern={recipe}")
+  tab.set_reduced_motion(true)
+  tab.click("Plant it in my greenhouse")
+  tab
+}
+
+// The heading over the words that are on offer, after a tap.
+fn heading_after_tap(tab: BrowserTab, at: Point) -> Text {
+  tab.point_at(canvas, at.x, at.y)
+  tab.pointer_down()
+  tab.pointer_up()
+  tab.texts(css(".way h2")).join("")
+}
+
+// The place on the canvas that's at this place in the window.
+fn under(tab: BrowserTab, x: F64, y: F64) -> Point {
+  box = tab.bounding_box(canvas)
+  Point { x: x - box.x, y: y - box.y }
+}
+
+test "in order 4, a tap picks the R on a large leaf or the round Z, and bare paper picks nothing" {
+  set_time_limit(120s)
+  tab = open_with_notebook(`{"open_order": 4}`)
+  tab.set_frame_rate(4)
+  for control in ["Letter Z", "ZEBRA", "Letter E", "EGRET"] { tab.click(control) }
+  wait(4s)
+  expect heading_after_tap(tab, under(tab, 599.0, 446.0)) == "R grows into…"
+  expect heading_after_tap(tab, under(tab, 576.0, 496.0)) == "Z grows into…"
+  expect heading_after_tap(tab, under(tab, 350.0, 700.0)) == "Z grows into…"
+  expect tab.texts(css(".chosen li")) == ["Z → ZEBRA", "E → EGRET"]
+}
+
+test "a Z that's printed among other leaves is picked, and again once it's magnified" {
+  set_time_limit(120s)
+  tab = open_planted("BRACKEN-4-CROZIER-RACHIS-AZOLLA")
+  (box, spot) = (tab.bounding_box(canvas), under(tab, 604.0, 400.0))
+  expect heading_after_tap(tab, spot) == "Z grows into…"
+  for control in ["Letter Q", "Zoom in"] { tab.click(control) }
+  doubled = Point { x: spot.x * 2.0 - box.width / 2.0, y: spot.y * 2.0 - box.height / 2.0 }
+  expect heading_after_tap(tab, doubled) == "Z grows into…"
 }
