@@ -1,6 +1,14 @@
-import test_tabs { BrowserTab, css, open_tab, wait }
+import codec
+import math
+import random { Rng }
+import test_tabs { BrowserTab, TestColor, css, open_tab, wait }
 
+import ./fern { Unfurlings }
+import ./foliage
+import ./geometry { Pose }
 import ./helpers { fern_of, open_with_notebook }
+import ./recipe
+import ./wild
 
 with test_tabs
 
@@ -143,4 +151,107 @@ test "a Z that's printed among other leaves is picked, and again once it's magni
   for control in ["Letter Q", "Zoom in"] { tab.click(control) }
   doubled = Point { x: spot.x * 2.0 - box.width / 2.0, y: spot.y * 2.0 - box.height / 2.0 }
   expect heading_after_tap(tab, doubled) == "Z grows into…"
+}
+
+// A fern that's grown at random, and shown at some unfurling up to its last.
+fn open_wild(edit rng: Rng) -> (BrowserTab, Fern, Unfurlings) {
+  stage: Unfurlings = rng.between(2, 6)
+  grown = wild.fern(words.all, rng.between(2, 5), stage + rng.below(3), edit rng)
+  tab = open_planted(recipe.write(grown))
+  tab.click("Show {stage} unfurlings")
+  (tab, grown, stage)
+}
+
+// Whether a pixel has a letter's color, which is paler on the half of a leaf that catches the
+// light.
+fn is_colored_as(pixel: TestColor, letter: Letter) -> Bool {
+  own = codec.from_hex(foliage.of(letter).color[1..]) else panic("that isn't a color")
+  [0.0, 0.17].any(
+    light => [(pixel.r, 0, 255.0), (pixel.g, 1, 250.0), (pixel.b, 2, 190.0)].all(
+      ((seen, i, lit)) => (F64(seen) - F64(own[i]) * (1.0 - light) - lit * light).abs() < 1.5
+    )
+  )
+}
+
+// A random spot where the canvas shows a letter's color. Its neighbors have that color too, since
+// one pixel on an edge could be a blend of two others.
+fn painted_spot(tab: BrowserTab, edit rng: Rng) -> (Point, Letter)? {
+  box = tab.bounding_box(canvas)
+  for _ in 0..300 {
+    // The buttons lie over the bottom of the canvas.
+    x = (rng.float() * (box.width - 2.0)).floor() + 1.5
+    y = (rng.float() * (box.height - 50.0)).floor() + 1.5
+    pixel = tab.color_at(canvas, x, y)
+    letter = Letter.all.first_where(it => is_colored_as(pixel, it)) else continue
+    if tab.color_at(canvas, x - 1.0, y) == pixel and tab.color_at(canvas, x, y - 1.0) == pixel {
+      return (Point { x, y }, letter)
+    }
+  }
+
+  none
+}
+
+// The finder is opened first, so that a tap which picks nothing can't pass.
+fn expect_picks(tab: BrowserTab, at: Point, letter: Letter) {
+  tab.click("Word finder")
+  expect heading_after_tap(tab, at) == "{letter.capital()} grows into…"
+}
+
+fn drag_to_middle(tab: BrowserTab, from: Point) {
+  box = tab.bounding_box(canvas)
+  tab.point_at(canvas, from.x, from.y)
+  tab.pointer_down()
+  tab.point_at(canvas, box.width / 2.0, box.height / 2.0)
+  tab.pointer_up()
+}
+
+test "at any unfurling and magnification, a tap picks the letter whose color is under it" {
+  set_time_limit(120s)
+  var rng = random.new(each(0..4))
+  (tab, _, _) = open_wild(edit rng)
+
+  // That's at 1, 2, 8, 32 and 4,096 times its size.
+  for doublings in [0, 1, 2, 2, 7] {
+    drag_to_middle(tab, (try painted_spot(tab, edit rng)).0)
+    for _ in 0..doublings { tab.click("Zoom in") }
+    for _ in 0..6 {
+      (spot, letter) = try painted_spot(tab, edit rng)
+      expect_picks(tab, spot, letter)
+    }
+  }
+
+  expect tab.texts(css(".power")) == ["×4,096"]
+}
+
+fn is_paper(pixel: TestColor) -> Bool { pixel == TestColor { r: 247, g: 241, b: 223, a: 255 } }
+
+test "a tap on a frond's tag picks its letter, whatever lies under the tag" {
+  set_time_limit(120s)
+  var rng = random.new(each(0..4))
+  (tab, grown, stage) = open_wild(edit rng)
+  box = tab.bounding_box(canvas)
+  frame = Rect.sized(box.width, box.height)
+  lens = Lens { window: frame, detail: sketch.fine_detail }
+  drawn = sketch.of(grown, F64(stage), sketch.fit(grown, frame.inset(16.0)), lens)
+  tags = drawn.marks.filter(it => it.kind == :foot and it.length > 91.0)
+  expect not tags.is_empty()
+  for i, tag in tags {
+    spot = Pose { at: tag.middle(), angle: rng.float() * math.tau }.ahead(5.0)
+    if tags[i + 1..].any(later => later.middle().distance_to(spot) < 15.0) { continue }
+    expect_picks(tab, spot, tag.letter)
+  }
+}
+
+test "beside a magnified leaf, a tap that just misses picks it, and one further off doesn't" {
+  set_time_limit(120s)
+  tab = open_planted("OAK-0")
+  tab.click("Zoom in")
+
+  // This row crosses the O leaf, which is the first from the left.
+  y = 400.0
+  edge =
+    try List.filled_by(290, x => F64(x)).first_where(x => not is_paper(tab.color_at(canvas, x, y)))
+  tab.click("Letter Q")
+  expect heading_after_tap(tab, Point { x: edge - 40.0, y }) == "Q grows into…"
+  expect heading_after_tap(tab, Point { x: edge - 4.0, y }) == "O grows into…"
 }
