@@ -52,6 +52,12 @@ The brief in SPEC.md leaves these open, so they were decided here or in a ticket
   left in `:local` is carried on, and never changed. So after a rollback, players see their notebook
   as that release left it, and what they add to it there isn't carried forward a second time.
 
+### The drawing
+
+- A tap picks the letter of the leaf, bud or frond's round tag that's painted on top at that spot. A
+  frond that's too small to draw looks like a leaf, and picks the letter whose color it has.
+- A tap that misses by up to 10 pixels picks the nearest of those. One further off picks nothing.
+
 ### The word finder
 
 - It's in orders and the greenhouse, and costs no hint. A letter in a wish opens it at that letter.
@@ -175,7 +181,9 @@ hold even if it had no wishes, so what each order asks is only tested.
   keep each other's work. That a save outlasts a crash has only been tried by hand.
 - That a fern laid out in full detail has just the leaves and buds that are counted, and that the
   letters spelled out below it are right, up to four unfurlings. Of the painting itself, the tests
-  read only a few pixels.
+  read only a sample of pixels.
+- That a tap picks the letter whose color or tag is under it, on a few random ferns, magnified up to
+  4,096 times.
 - Reloading, links, pictures, gestures, the layout on a phone, where the focus goes, and that the
   reminder hides no control that has it.
 
@@ -190,7 +198,7 @@ It's all in site/src.
 |-|-|
 | Rules | words, fern, spelling, census, wish, order, postbag, wild, notebook, recipe, specimen |
 | Help | finder finds words, answers finds every fern that fills an order, and hint picks the nearest |
-| Drawing | sketch lays a fern out, paint puts it on a canvas, and plate presses it |
+| Drawing | sketch lays a fern out, paint puts it on a canvas and tells what a tap is on, and plate presses it |
 | State | saved |
 | Views | app, the rooms orders, greenhouse and herbarium, the bench and picker that the first two share, advice, which shows hints, and phrase, for the letters that can be picked in wishes and hints |
 

@@ -53,7 +53,7 @@ pub view Drawing(fern: Fern, age: F64, is_growing: Bool, on.pick: Letter) {
   fn lift(event: PointerEvent) {
     is_tap = @pointers.lift(event)
     @is_dragging = false
-    if is_tap and sketched().letter_at(Point { x: event.x, y: event.y }) is some(letter) {
+    if is_tap and paint.letter_at(sketched(), Point { x: event.x, y: event.y }) is some(letter) {
       on.pick(letter)
     }
   }

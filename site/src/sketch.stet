@@ -224,14 +224,3 @@ pub fn fit(fern: Fern, frame: Rect) -> Planting {
 pub fn Mark.middle(self) -> Point {
   @pose.ahead(@length * if @kind == :foot { 0.07 } else { 0.55 })
 }
-
-// The letter of the leaf, bud or frond that's under a finger.
-pub fn Sketch.letter_at(self, point: Point) -> Letter? {
-  touched = @marks.filter(mark => match mark.kind {
-    :leaf | :bud => mark.middle().distance_to(point) <= mark.length / 2.0 + 4.0
-    :foot => mark.middle().distance_to(point) <= 10.0
-    :tuft => false
-  })
-
-  touched.min_by(mark => mark.middle().distance_to(point))?.letter
-}
