@@ -255,3 +255,16 @@ test "beside a magnified leaf, a tap that just misses picks it, and one further 
   expect heading_after_tap(tab, Point { x: edge - 40.0, y }) == "Q grows into…"
   expect heading_after_tap(tab, Point { x: edge - 4.0, y }) == "O grows into…"
 }
+
+test "a fern with no leaves and no A is painted in none of A's gold" {
+  set_time_limit(120s)
+  tab = open_planted("DEER-9-DEER-EIDER-REED-IRIS-SEED")
+  expect tab.texts(css(".caption")) == ["After 9 unfurlings: 0 leaves and 2,497,664 buds"]
+  for stage in [9, 6] {
+    tab.click("Show {stage} unfurlings")
+
+    // This row runs through the thick of the fern.
+    row = List.filled_by(80, i => tab.color_at(canvas, 200.0 + F64(i), 320.0))
+    expect not row.any(pixel => is_colored_as(pixel, :a)) and row.count(is_paper) < 20
+  }
+}

@@ -62,3 +62,15 @@ test "a fern with billions of tips is sketched with a few thousand marks" {
   marks = of(fern, 12.0, fit(fern, frame), Lens { window: frame, detail: fine_detail }).marks
   expect 1000 < marks.size < 30_000 and marks.any(mark => mark.kind == :tuft)
 }
+
+// The letters in whose colors a fern is drawn, in alphabetical order.
+fn colors_of(fern: Fern, age: F64) -> Text {
+  marks = of(fern, age, fit(fern, frame), Lens { window: frame, detail: fine_detail }).marks
+  words.spell(Letter.all.filter(letter => marks.any(mark => mark.letter == letter)))
+}
+
+test "a fern with few leaves or none is drawn in the colors of its own letters" {
+  age = each(6.0, 9.0)
+  expect colors_of(fern_of("DEER DEER EIDER REED IRIS SEED", unfurlings: 9), age) == "DEIRS"
+  expect colors_of(fern_of("FERN DEER EIDER REED IRIS SEED", unfurlings: 9), age) == "DEFINRS"
+}
