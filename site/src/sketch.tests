@@ -1,3 +1,4 @@
+import ./fern { Unfurlings }
 import ./helpers { fern_from, fern_of, largest, largest_with_crozier }
 
 type Shallow = Int where 0 <= it <= 4
@@ -73,4 +74,68 @@ test "a fern with few leaves or none is drawn in the colors of its own letters" 
   age = each(6.0, 9.0)
   expect colors_of(fern_of("DEER DEER EIDER REED IRIS SEED", unfurlings: 9), age) == "DEIRS"
   expect colors_of(fern_of("FERN DEER EIDER REED IRIS SEED", unfurlings: 9), age) == "DEFINRS"
+}
+
+// The letters at the tips of the frond that a letter grows into, found without any counting.
+fn tips_of(fern: Fern, letter: Letter, unfurlings: Int) -> List<Letter> {
+  var tips: List<Letter> = [letter]
+  for _ in 0..unfurlings {
+    sprouted = tips.flat_map(tip => fern.word_for(tip)?.letters else [tip])
+    tips = Letter.all.filter(it => sprouted.has(it))
+  }
+
+  tips
+}
+
+// Follows one letter's growth through the marks, which begin at `next`, and moves that past them.
+fn expect_own_colors(fern: Fern, letter: Letter, unfurlings: Int, marks: [Mark], edit next: Int) {
+  if fern.word_for(letter) is some(word) and unfurlings > 0 {
+    expect marks[next].kind == :foot and marks[next].letter == letter
+    next += 1
+    for left in reverse 1..=unfurlings {
+      if marks[next].kind == :tuft {
+        tips = tips_of(fern, letter, left)
+        leaves = tips.filter(tip => not fern.has_word_for(tip))
+        expect (if leaves.is_empty() { tips } else { leaves }).has(marks[next].letter)
+        next += 1
+        return
+      }
+
+      for branch in reverse word.letters[1..] {
+        expect_own_colors(fern, branch, left - 1, marks, edit next)
+      }
+    }
+  }
+
+  expect marks[next].letter == letter
+  next += 1
+}
+
+type Coarse = Int where 15 <= it <= 120
+
+test "a frond that's too small to draw has the color of one of its leaves, or else of its buds" (
+  seed: u8,
+  picks: List<u8>,
+  unfurlings: Unfurlings,
+  shown: Unfurlings,
+  detail: Coarse,
+) {
+  fern = fern_from(seed, picks, unfurlings)
+  marks = of(fern, F64(shown), fit(fern, frame), Lens { ..everything, detail: F64(detail) }).marks
+  var next = 0
+  for letter in fern.seed.letters { expect_own_colors(fern, letter, shown, marks, edit next) }
+  expect next == marks.size
+}
+
+test "while a fern unfurls, nothing has the color of a letter that's still to come" (
+  seed: u8,
+  picks: List<u8>,
+  progress: u8,
+  detail: Coarse,
+) {
+  (fern, age) = (fern_from(seed, picks, 4), F64(progress) / 64.0)
+  sprouted = fern.after(age.ceil().to_int_clamped(0, 4)).letters()
+  for mark in of(fern, age, fit(fern, frame), Lens { window: frame, detail: F64(detail) }).marks {
+    expect sprouted.has(mark.letter)
+  }
 }
