@@ -57,6 +57,8 @@ The brief in SPEC.md leaves these open, so they were decided here or in a ticket
 - A tap picks the letter of the leaf, bud or frond's round tag that's painted on top at that spot. A
   frond that's too small to draw looks like a leaf, and picks the letter whose color it has.
 - A tap that misses by up to 10 pixels picks the nearest of those. One further off picks nothing.
+- A frond that's too small to draw has the color of its commonest leaf at the unfurling shown. If it
+  has no leaves, it has the color of the bud at its tip. That goes for specimens too.
 
 ### The word finder
 
@@ -182,6 +184,7 @@ hold even if it had no wishes, so what each order asks is only tested.
 - That a fern laid out in full detail has just the leaves and buds that are counted, and that the
   letters spelled out below it are right, up to four unfurlings. Of the painting itself, the tests
   read only a sample of pixels.
+- That a frond that's too small to draw has the color of one of its own leaves, or else of its buds.
 - That a tap picks the letter whose color or tag is under it, on a few random ferns, magnified up to
   4,096 times.
 - Reloading, links, pictures, gestures, the layout on a phone, where the focus goes, and that the

@@ -26,7 +26,7 @@ pub type Kind =
   | leaf
   | bud
   | foot  // Where a frond begins.
-  | tuft  // A frond that's too small to draw, shown in the color of its commonest leaf.
+  | tuft  // A frond that's too small to draw, shown in the color of its commonest leaf, or its tip.
 
 // `hand` is 1 for something that curls clockwise, and -1 for the other way.
 pub data Mark { kind: Kind, letter: Letter, pose: Pose, length: F64, hand: F64 }
@@ -44,13 +44,20 @@ pub data Lens { window: Rect, detail: F64 }
 data Shoot { letter: Letter, pose: Pose, size: F64, age: F64, hand: F64, quirk: F64 }
 
 // What all the fronds of one word have in common.
-data Habit { branches: List<Letter>, rooms: List<F64>, spread: F64, commonest_leaf: Letter }
+data Habit { branches: List<Letter>, rooms: List<F64>, spread: F64 }
 
-data Sketcher { habits: List<Habit?>, lens: Lens, sketch: Sketch = Sketch {} }
+// `tufts` has a list for each letter, of the colors that its frond takes from one unfurling on.
+data Sketcher {
+  habits: List<Habit?>,
+  tufts: List<List<Letter>>,
+  lens: Lens,
+  sketch: Sketch = Sketch {},
+}
 
 pub fn of(fern: Fern, age: F64, planting: Planting, lens: Lens) -> Sketch {
   habits = Letter.all.map(letter => fern.word_for(letter).map(word => habit_of(fern, word)))
-  var sketcher = Sketcher { habits, lens }
+  tufts = Letter.all.map(letter => tufts_of(fern, letter, unfurlings_begun(age)))
+  var sketcher = Sketcher { habits, tufts, lens }
   sketcher.crown(fern, age, planting)
   sketcher.sketch
 }
@@ -58,15 +65,27 @@ pub fn of(fern: Fern, age: F64, planting: Planting, lens: Lens) -> Sketch {
 fn habit_of(fern: Fern, word: Word) -> Habit {
   branches = word.letters[1..].reversed()
   rooms = branches.map(letter => if fern.has_word_for(letter) { 1.0 } else { leaf_room })
-  census = Census.of(Fern(word, 3, fern.allowance).with_words(fern.words))
   Habit {
     branches,
     rooms: paired(rooms.map(room => room / rooms.sum())),
     // The more branches share a tier, the shorter each has to be to stay clear of the next.
     spread: 0.5 / max(rooms.sum(), 1.4).sqrt(),
-    commonest_leaf: Letter.all.max_by(letter => census.leaves(letter)) else word.initial(),
   }
 }
+
+// A letter has no frond unless it has a word, and that word is the frond after one unfurling.
+fn tufts_of(fern: Fern, letter: Letter, unfurlings: Int) -> List<Letter> {
+  frond = fern.sown_from(fern.word_for(letter) else return [])
+  List.filled_by(unfurlings, more => {
+    census = Census.of(frond.after(more))
+    leaves = Letter.all.filter(it => census.leaves(it) > 0)
+
+    // With no leaves, there's still the bud at its tip.
+    leaves.max_by(it => census.leaves(it)) else letter
+  })
+}
+
+fn unfurlings_begun(age: F64) -> Int { age.ceil().to_int() else panic("an age is always finite") }
 
 // An odd number of branches alternate up the stem. An even number would crowd one side where two
 // tiers meet, so they're drawn together into opposite pairs.
@@ -138,7 +157,8 @@ fn Sketcher.frond(edit self, shoot: Shoot, habit: Habit) {
   while tip.age > 0.0 {
     if tip.size * habit.spread < @lens.detail {
       length = tip.size * (1.0 - taper.pow(tip.age + 1.0))
-      @mark(:tuft, Shoot { ..tip, letter: habit.commonest_leaf }, length)
+      letter = @tufts[Int(tip.letter)][unfurlings_begun(tip.age) - 1]
+      @mark(:tuft, Shoot { ..tip, letter }, length)
       return
     }
 
