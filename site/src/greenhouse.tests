@@ -37,6 +37,21 @@ test "a seed is picked from the list, and anything else that's typed is dropped"
   expect tab.value("Seed") == "MOSS" and tab.texts(css(".spelled")) == ["MOSS"]
 }
 
+test "Enter in the Seed field changes nothing until a word is chosen" {
+  set_time_limit(120s)
+  tab = open_greenhouse("OAK-1-OTTER")
+  tab.visit("/?fern=FROND-4-REED")
+  for control in ["Plant it in my greenhouse", "Seed"] { tab.click(control) }
+  tab.press("enter")
+  expect tab.value("Seed") == "FROND"
+  tab.press("escape")
+  tab.click("Go back")
+  expect spelled(tab) == "OTTERAK" and tab.is_disabled("Go back")
+  tab.type("Seed", "tre")
+  tab.press("enter")
+  expect tab.value("Seed") == "TREE"
+}
+
 test "a surprise and a clearing can both be taken back" {
   tab = open_greenhouse("FERN-2-EEL")
   expect tab.is_disabled("Go back")
