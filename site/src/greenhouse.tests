@@ -44,12 +44,76 @@ test "Enter in the Seed field changes nothing until a word is chosen" {
   for control in ["Plant it in my greenhouse", "Seed"] { tab.click(control) }
   tab.press("enter")
   expect tab.value("Seed") == "FROND"
-  tab.press("escape")
   tab.click("Go back")
   expect spelled(tab) == "OTTERAK" and tab.is_disabled("Go back")
   tab.type("Seed", "tre")
   tab.press("enter")
   expect tab.value("Seed") == "TREE"
+}
+
+// What can be done in the Seed field that leaves no word chosen.
+type Fiddle =
+  | click
+  | enter
+  | escape
+  | move_caret
+  | erase
+  | type_space
+  | type_and_erase
+  | type_and_leave
+  | browse_and_leave
+  | browse_and_escape
+
+fn fiddle(tab: BrowserTab, how: Fiddle) {
+  match how {
+    :click => tab.click("Seed")
+    :enter => tab.press("enter")
+    :escape => tab.press("escape")
+    :move_caret => for key in ["home", "right", "end"] { tab.press(key) }
+    :erase => tab.type("Seed", "")
+    :type_space => tab.type("Seed", " ")
+    :type_and_erase => {
+      tab.type("Seed", "m")
+      tab.press("backspace")
+    }
+    :type_and_leave => {
+      tab.type("Seed", "m")
+      for key in ["tab", "shift+tab"] { tab.press(key) }
+    }
+    :browse_and_leave => for key in ["down", "down", "tab", "shift+tab"] { tab.press(key) }
+    :browse_and_escape => for key in ["down", "down", "escape"] { tab.press(key) }
+  }
+}
+
+test "whatever is done in the Seed field short of choosing a word, Enter saves no change" {
+  set_time_limit(120s)
+  tab = open_greenhouse("FROND-0-REED")
+  before = tab.stored(:unsent, "notebook")
+  tab.focus("Seed")
+  for first in Fiddle.all {
+    for second in [Fiddle.click, Fiddle.enter] {
+      for how in [first, second, :enter] { fiddle(tab, how) }
+      expect tab.stored(:unsent, "notebook") == before and spelled(tab) == "FROND"
+    }
+  }
+}
+
+test "the arrow keys or a click pick a seed, and Enter then leaves it" {
+  set_time_limit(120s)
+  tab = open_greenhouse("FROND-0")
+  tab.click("Seed")
+  for key in ["down", "down", "enter"] { tab.press(key) }
+  expect spelled(tab) == "ARUM"
+  for how in [Fiddle.click, :enter] { fiddle(tab, how) }
+  expect spelled(tab) == "ARUM"
+  for control in ["Seed", role(:option, "ALDER")] { tab.click(control) }
+  for how in [Fiddle.click, :enter] { fiddle(tab, how) }
+  expect spelled(tab) == "ALDER"
+  tab.type("Seed", "m")
+  for key in ["down", "enter"] { tab.press(key) }
+  expect spelled(tab) == "MOON"
+  for how in [Fiddle.click, :enter] { fiddle(tab, how) }
+  expect spelled(tab) == "MOON"
 }
 
 test "a surprise and a clearing can both be taken back" {
