@@ -67,11 +67,14 @@ view SeedField(seed: Word, on.pick: Word) {
   live start = (@typed else "").trim().upper_ascii()
   live matches = words.all.map(word => word.spelling()).filter(it => it.starts_with(@start))
 
+  // Enter picks the highlighted word, so the first is only highlighted once a letter is typed.
+  live mode: combobox.Mode = if @start.is_empty() { :suggest } else { :auto_highlight }
+
   <label on.focusout={@typed = none}>
     "Seed"
     <combobox.Combobox
       aria-label="Seed"
-      mode={:auto_highlight}
+      mode={@mode}
       text={@typed else seed.spelling()}
       options={@matches}
       no_options="No word in the list starts like that."
