@@ -125,3 +125,38 @@ test "a notebook with all hundred orders filled still has them all filled" {
   tab.click("Herbarium")
   expect tab.texts(css(".summary")) == ["100 specimens, and 100 of 100 orders filled"]
 }
+
+// Scrolls an open specimen to one of its buttons, and expects to see all of that, clear of notices.
+fn expect_in_reach(tab: BrowserTab, button: Str, width: Int, height: Int) {
+  tab.focus(button)
+  (box, dialog) = (tab.bounding_box(button), tab.bounding_box(css("dialog")))
+  expect box.x >= 0.0 and box.x + box.width <= F64(width)
+  expect box.y >= max(dialog.y, 0.0) - 1.0
+  expect box.y + box.height <= min(dialog.y + dialog.height, F64(height)) + 1.0
+  expect tab.count(css(".toast")) == 0 or not box.overlaps(tab.bounding_box(css(".toasts")))
+}
+
+test "three specimens can be discarded under each other's notices, and all brought back" {
+  set_time_limit(120s)
+  (width, height) = each((390, 844), (320, 568), (1280, 800))
+  tab = open_with_notebook(`{"greenhouse": "FERN-0-EEL-REED"}`)
+  tab.resize(width, height)
+  tab.click("Greenhouse")
+  for seed in ["OAK", "TREE", "FROND"] {
+    tab.type("Seed", seed)
+    tab.press("enter")
+    for control in ["Press this fern", "Close"] { tab.click(control) }
+  }
+
+  tab.click("Herbarium")
+  pressed = names(tab)
+  for name in pressed {
+    tab.press_in(name, "enter")
+    expect_in_reach(tab, "Discard", width, height)
+    tab.click("Discard")
+  }
+
+  expect pressed.size == 3 and names(tab) == []
+  for _ in 0..3 { tab.click(css(".toast:last-child button", text: "Undo")) }
+  expect names(tab) == pressed
+}
