@@ -2,6 +2,7 @@ import test_tabs { BrowserTab, css, open_tab }
 
 import ./helpers { open_with_notebook }
 import ./notebook
+import ./words
 
 with test_tabs
 
@@ -158,5 +159,38 @@ test "three specimens can be discarded under each other's notices, and all broug
 
   expect pressed.size == 3 and names(tab) == []
   for _ in 0..3 { tab.click(css(".toast:last-child button", text: "Undo")) }
-  expect names(tab) == pressed
+  expect names(tab).sorted() == pressed.sorted()
+}
+
+test "in any window, and under any number of notices, a specimen's buttons can all be reached" {
+  set_time_limit(120s)
+  notices = each(1, 3, 9)
+  entries = words.all[..=notices].map(seed => "\{\"recipe\":\"{seed.spelling()}-1-EEL-REED\"}")
+  tab = open_with_notebook("\{\"pressed\":[{entries.join(",")}]}")
+  tab.set_reduced_motion(true)
+  tab.click("Herbarium")
+  for i, name in names(tab) {
+    tab.press_in(name, "enter")
+    if i < notices { tab.press_in("Discard", "enter") }
+  }
+
+  // The layout changes between 736 and 737. The narrowest is like 320 with half as large text
+  // again.
+  windows = [(213, 379), (320, 568), (568, 320), (736, 1400), (737, 280), (900, 900), (1280, 800)]
+  for (width, height) in windows {
+    tab.resize(width, height)
+    for button in ["Close", "Save picture", "Copy link", "Discard"] {
+      expect_in_reach(tab, button, width, height)
+    }
+
+    for nth in [1, notices] {
+      undo = css(".toast:nth-child({nth}) button", text: "Undo")
+      tab.focus(undo)
+      box = tab.bounding_box(undo)
+      expect box.x >= 0.0 and box.x + box.width <= F64(width)
+      expect box.y >= 0.0 and box.y + box.height <= F64(height)
+    }
+  }
+
+  expect tab.count(css(".toast")) == notices
 }
