@@ -46,6 +46,8 @@ The brief in SPEC.md leaves these open, so they were decided here or in a ticket
 - On a specimen's label, a list of words that's too wide for one line takes two.
 - In the Seed field, Enter picks the highlighted word. None is highlighted until the player moves
   through the list or types something, and a field that's been emptied counts as nothing typed.
+- Notices never cover an open specimen's buttons. In a wide window they move to the bottom left while
+  it's open, and in a narrow one it ends above them. If there are too many to fit, they scroll.
 - All tabs share the open order, so turning to another order turns every tab.
 - A bad field in the saved notebook costs only itself: a specimen with a bad date loses its date, and
   the rest is kept. Text that isn't a JSON object is silently set aside as "notebook.unread" at the
@@ -168,6 +170,8 @@ hold even if it had no wishes, so what each order asks is only tested.
 - Which words are in the list, their sequence under each letter, and that Surprise me can draw the
   later ones.
 - That Enter in the Seed field saves no change unless a word has been chosen.
+- That a specimen's buttons and Undo can be reached under as many as nine notices, at seven sizes of
+  window.
 - That picking a hint's letter opens its words, brings them into view and leaves the saved notebook
   as it was.
 - That the longest words are whole at 320 pixels wide, and that a label's long list takes two lines.

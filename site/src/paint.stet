@@ -94,7 +94,8 @@ pub fn letter_at(drawn: Sketch, point: Point) -> Letter? {
   pen.line_join = :round
 
   // Nothing is painted further from its foot than a little over its length.
-  near = drawn.marks.filter(it => it.pose.at.distance_to(point) <= it.length * 1.2 + F64(widest_miss))
+  near =
+    drawn.marks.filter(it => it.pose.at.distance_to(point) <= it.length * 1.2 + F64(widest_miss))
   for miss in 0..=widest_miss {
     var found: Letter? = none
     each_painted(near, (mark, shape) => {
@@ -109,8 +110,15 @@ pub fn letter_at(drawn: Sketch, point: Point) -> Letter? {
 
 // Whether a point is on a mark's paint, or no more than `miss` pixels from it. The mark is traced
 // just as it is for painting, so that the two can't disagree.
-fn is_within(pen: CanvasRenderingContext2D, mark: Mark, shape: Shape, point: Point, miss: F64) -> Bool {
-  if badge_of(mark, shape) is some(badge) and badge.center.distance_to(point) <= badge.radius + miss {
+fn is_within(
+  pen: CanvasRenderingContext2D,
+  mark: Mark,
+  shape: Shape,
+  point: Point,
+  miss: F64,
+) -> Bool {
+  if badge_of(mark, shape) is some(badge)
+      and badge.center.distance_to(point) <= badge.radius + miss {
     return true
   }
 
@@ -290,7 +298,9 @@ fn coil(pen: CanvasRenderingContext2D, mark: Mark) {
   }
 }
 
-fn coil_width(mark: Mark) -> F64 { if mark.length >= lettered_bud { 0.075 } else { 0.11 } }
+fn coil_width(mark: Mark) -> F64 {
+  if mark.length >= lettered_bud { 0.075 } else { 0.11 }
+}
 
 // A frond wears its letter where it branches off.
 fn tag(pen: CanvasRenderingContext2D, mark: Mark) {

@@ -34,10 +34,22 @@ li { margin: 0; }
 /* The tally scrolls to keep the buttons in view, until it's this short. Then the notes scroll too. */
 .notes > :global(.tally) { min-height: 6rem; }
 .actions { display: grid; gap: 0.5rem; margin-top: auto; }
-.pair { display: grid; grid-template-columns: 1fr 1fr; gap: 0.5rem; }
+.pair { display: flex; flex-wrap: wrap; gap: 0.5rem; }
+.pair button { flex: 1; }
+
+/* Notices keep to the left of the notes, where there are no buttons. */
+.showcase :global(.toasts) {
+  --toasts-inset: auto auto 1rem 1rem;
+  max-width: calc(50% + var(--plate-height) * 30 / 76 - 12rem);
+  overflow-y: auto;
+}
 
 @media (max-width: 46rem) {
   .showcase { flex-direction: column; width: calc(100vw - 1.5rem); }
   canvas { width: 100%; height: auto; }
   .notes { flex: none; width: auto; max-height: none; }
+
+  /* Here the specimen ends above them, and they scroll rather than leave it no room. */
+  .showcase:has(:global(.toast)) { bottom: calc(var(--notices-height) + 0.5rem); max-height: calc(100dvh - 2.5rem - var(--notices-height)); }
+  .showcase :global(.toasts) { --toasts-inset: initial; max-width: calc(100vw - 2rem); max-height: calc(100dvh - 9rem) !important; }
 }

@@ -13,7 +13,20 @@ const print_density = 4.0
 
 // A specimen at full size. The children are what can be done with it next.
 pub view Showcase(specimen: Specimen, children: view(), on.close) {
-  <dialog.Dialog class="showcase" aria-label="Pressed specimen" on.close={on.close()}>
+  // On a narrow screen, it leaves this much room for the notices, however many there are.
+  var notices_height = 0
+
+  fn measure_notices() {
+    notices = document.element("div.toasts")
+    ResizeObserver(_ => @notices_height = notices.offset_height).observe(notices)
+  }
+
+  <dialog.Dialog
+    class="showcase"
+    aria-label="Pressed specimen"
+    style.--notices-height="{@notices_height}px"
+    on.close={on.close()}
+  >
     <canvas
       role="img"
       tabindex="-1"
@@ -21,7 +34,7 @@ pub view Showcase(specimen: Specimen, children: view(), on.close) {
       aria-label="{specimen.name()}, pressed"
       on.mount={plate.draw(element, specimen, screen_density)}
     ></canvas>
-    <div class="notes">
+    <div class="notes" on.mount={measure_notices()}>
       <header>
         <h2>{specimen.name()}</h2>
         <button class="icon ghost small" aria-label="Close" on.click={on.close()}>
