@@ -118,3 +118,32 @@ test "the longest words are whole in Your words, among a letter's choices and in
     expect_whole(tab, ".choice")
   }
 }
+
+// The page measures in rems, so larger text lays it out as a narrower window does. At 213 pixels
+// it's as it is at 320, with a default size of 24. test/large_text.py sets the size itself.
+test "however narrow the window is beside the text, nothing runs out of a panel or shrinks" {
+  set_time_limit(120s)
+  longest = "BRACKEN-1-CROZIER-BRACKEN-MEADOW-WILLOW-DAMSON-QUINOA-UPLAND"
+  tab = open_with_notebook(
+    "\{\"greenhouse\": \"{longest}\", \"drafts\": [[1, \"FERN-4-CROZIER-BRACKEN\"]]}"
+  )
+  tab.set_reduced_motion(true)
+  for control in each(
+    ["Greenhouse", "Letter B"],
+    ["Greenhouse", "Word finder", "Words that hold R"],
+    ["Orders", "Letter C"],
+  ) {
+    tab.click(control)
+  }
+
+  usual = tab.bounding_boxes(css(".words .letters")).map(box => box.width.round())
+  for width in [213, 224, 240, 256, 272, 288, 304, 319, 320, 353, 704, 705] {
+    tab.resize(width, 700)
+    for slips in [".chosen li:not(.vacant)", ".tile", ".choice"] { expect_whole(tab, slips) }
+    for part in ["html", ".panel", ".chosen li", ".ways [role=tablist]", ".ways [role=tab]"] {
+      expect not tab.overflows_horizontally(css(part))
+    }
+
+    expect tab.bounding_boxes(css(".words .letters")).map(box => box.width.round()) == usual
+  }
+}
