@@ -18,7 +18,7 @@ Scroll, pinch or use the buttons to magnify a fern, and fronds that were too sma
 It's written in Stet, whose pages are experimental, and it has only been tried in Chromium.
 
     stet run --watch    # serves it at http://127.0.0.1:8080
-    stet test           # needs Node 22.15 or later, and Chromium
+    stet test --scripts # needs Node 22.15 or later, Chromium and Python 3
     stet prove
     stet release        # writes the site to site/dist
 
@@ -48,6 +48,8 @@ The brief in SPEC.md leaves these open, so they were decided here or in a ticket
   through the list or types something, and a field that's been emptied counts as nothing typed.
 - Notices never cover an open specimen's buttons. In a wide window they move to the bottom left while
   it's open, and in a narrow one it ends above them. If there are too many to fit, they scroll.
+- From 320 pixels wide, with a default font size of up to 24, Your words, the picker's two tabs, the
+  tiles and the words to choose from are whole. They take fewer columns, and the text doesn't shrink.
 - All tabs share the open order, so turning to another order turns every tab.
 - A bad field in the saved notebook costs only itself: a specimen with a bad date loses its date, and
   the rest is kept. Text that isn't a JSON object is silently set aside as "notebook.unread" at the
@@ -174,8 +176,9 @@ hold even if it had no wishes, so what each order asks is only tested.
   window.
 - That picking a hint's letter opens its words, brings them into view and leaves the saved notebook
   as it was.
-- That the longest words are whole at 320 pixels wide, and that a label's long list takes two lines.
-  The tests see only the typeface that their browser has, which was Liberation Serif.
+- That the picker and its longest words are whole at 320 pixels wide, with larger text too, and that a
+  label's long list takes two lines. The tests see only the typeface that their browser has, which was
+  Liberation Serif.
 - That the controls call the proved functions, that each wish is worded as it's judged, that the page
   shows the right figures, and that a share is never shown on the wrong side of a limit.
 - Which change a hint names when several would do. It's proved to be the first by the code's own

@@ -63,3 +63,11 @@
 .finds .choice:disabled { opacity: 1; }
 .finds .choice:disabled :global(span) { color: #857d65 !important; }
 .near .choice:disabled { background: #faf6e8; }
+
+/* With larger text, a phone is narrower than 20rem, and has room for fewer columns. */
+@media (width < 20rem) {
+  .chosen { grid-template-columns: 1fr; }
+  .tiles { grid-template-columns: repeat(auto-fill, minmax(1.7rem, 1fr)); }
+  .choices { grid-template-columns: repeat(auto-fill, minmax(5.5rem, 1fr)); }
+  .ways :global([role="tab"]) { flex: 0 1 auto; line-height: 1.1; white-space: normal; }
+}
