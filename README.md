@@ -17,10 +17,10 @@ Scroll, pinch or use the buttons to magnify a fern, and fronds that were too sma
 
 It's written in Stet, whose pages are experimental, and it has only been tried in Chromium.
 
-    stet run --watch    # serves it at http://127.0.0.1:8080
-    stet test --scripts # needs Node 22.15 or later, Chromium and Python 3
+    stet run --watch       # serves it at http://127.0.0.1:8080
+    stet test --scripts    # needs Node 22.15 or later, Chromium and Python 3
     stet prove
-    stet release        # writes the site to site/dist
+    stet release           # writes the site to site/dist
 
 ## The rules
 
@@ -205,7 +205,7 @@ settle, as in the drawing and the labels. `stet check -v` lists them.
 
 ## The code
 
-It's all in site/src.
+It's all in site/src, apart from one test, test/large_text.py, which sets the browser's font size.
 
 | Part | Files |
 |-|-|

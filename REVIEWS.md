@@ -1,5 +1,8 @@
 # Reviews
 
+Five of these findings have since been fixed: the first bug of each review, the notice over Discard,
+Enter in the Seed field, and Your words with larger text. The rest are open.
+
 ## 2027-01-08, at 6acf9a4
 
 Two bugs, neither of which loses work or gives a wrong count. Everything here was seen on the built

@@ -26,7 +26,7 @@ pub type Kind =
   | leaf
   | bud
   | foot  // Where a frond begins.
-  | tuft  // A frond that's too small to draw, shown in the color of its commonest leaf, or its tip.
+  | tuft  // A frond that's too small to draw, in the color of its commonest leaf, or else its tip.
 
 // `hand` is 1 for something that curls clockwise, and -1 for the other way.
 pub data Mark { kind: Kind, letter: Letter, pose: Pose, length: F64, hand: F64 }
@@ -46,7 +46,7 @@ data Shoot { letter: Letter, pose: Pose, size: F64, age: F64, hand: F64, quirk: 
 // What all the fronds of one word have in common.
 data Habit { branches: List<Letter>, rooms: List<F64>, spread: F64 }
 
-// `tufts` has a list for each letter, of the colors that its frond takes from one unfurling on.
+// `tufts` has a list for each letter, as `tufts_of` gives it.
 data Sketcher {
   habits: List<Habit?>,
   tufts: List<List<Letter>>,
@@ -73,7 +73,8 @@ fn habit_of(fern: Fern, word: Word) -> Habit {
   }
 }
 
-// A letter has no frond unless it has a word, and that word is the frond after one unfurling.
+// Whose color a letter's frond takes if it's too small to draw, after one unfurling, two and so on.
+// After one, the frond is just the letter's word.
 fn tufts_of(fern: Fern, letter: Letter, unfurlings: Int) -> List<Letter> {
   frond = fern.sown_from(fern.word_for(letter) else return [])
   List.filled_by(unfurlings, more => {
