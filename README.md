@@ -103,12 +103,20 @@ The brief in SPEC.md leaves these open, so they were decided here or in a ticket
   storage. In Chromium it happened with clicks 20 ms apart, and not at 100 ms.
 - If the browser can't load the worker that finds hints, as when it has gone offline, the page finds
   them itself, and pauses while it does.
-- A release from before hints were counted drops the counts when it saves, whether after a rollback or
-  in a tab that was left open. Its specimens stay, and say nothing about hints.
+- After a rollback, a release from before hints were counted drops the counts when it saves. Its
+  specimens stay, and say nothing about hints. A tab that was left open from that release refuses to
+  save instead, and says so, and the counts stay.
 - A release from before the six later words can't read a fern that has one. It refuses the link, keeps
   the specimen without showing it, and shows the starting fern in place of the draft or the greenhouse's.
+  So a tab that was left open from that release can overwrite a draft that has one.
 - Since hints are worked out again, one that was showing before those words came may now name a
   different change, or a smaller number. Its count is the same.
+- An earlier unfurling can lose a leaf's tip off the top of the sheet.
+- A thumbnail keeps its old date when another tab presses its fern again.
+- Pictures go blank if the browser's graphics process restarts, until they're next drawn.
+- In high-contrast mode, the open room's name is hard to read.
+- One drag of the Unfurlings slider is many steps of Go back.
+- At 320 pixels with a default font size of 24, the rooms' tabs and the Leaves table scroll sideways.
 
 ## What's checked
 
