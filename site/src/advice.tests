@@ -1,15 +1,8 @@
 import test_tabs { BrowserTab, css, open_tab, wait }
 
-import ./helpers { open_with_notebook }
+import ./helpers { label_lines, open_order, open_with_text, saved_text, specimen_link }
 
 with test_tabs
-
-fn open_order(order_number: Int, recipe: Str) -> BrowserTab {
-  drafts = "[[{order_number}, \"{recipe}\"]]"
-  tab = open_with_notebook("\{\"open_order\": {order_number}, \"drafts\": {drafts}}")
-  tab.set_reduced_motion(true)
-  tab
-}
 
 fn ask(tab: BrowserTab, times: Int = 1) {
   for _ in 0..times { tab.click("Ask for a hint") }
@@ -29,7 +22,7 @@ const about_noon: List<Text> = [
 
 test "each asking tells one thing more, which stays until the order's words change" {
   set_time_limit(120s)
-  tab = open_order(3, "XENON-4-NOON")
+  tab = open_order(3, draft: "XENON-4-NOON")
   expect shown(tab) == ["Hints asked: 0"]
   for times in 1..=3 {
     ask(tab)
@@ -54,7 +47,7 @@ test "each asking tells one thing more, which stays until the order's words chan
 }
 
 test "a hint that's still being worked out is never shown for other words" {
-  tab = open_order(3, "XENON-4-NOON")
+  tab = open_order(3, draft: "XENON-4-NOON")
   ask(tab)
   expect tab.texts(css(".told p")) == ["Looking for the nearest fern…"]
   tab.click("Take back NOON")
@@ -69,7 +62,7 @@ test "a hint that's still being worked out is never shown for other words" {
 
 test "two tabs that ask in turn share the hint and its count" {
   set_time_limit(120s)
-  first = open_order(3, "XENON-4-NOON")
+  first = open_order(3, draft: "XENON-4-NOON")
   second = open_tab("/")
   for tab in [first, second, first] { ask(tab) }
   for tab in [first, second] { expect shown(tab) == about_noon + ["Hints asked: 3"] }
@@ -78,7 +71,7 @@ test "two tabs that ask in turn share the hint and its count" {
 }
 
 test "the finder costs no hint, and leaves what was told" {
-  tab = open_order(3, "XENON-4-NOON")
+  tab = open_order(3, draft: "XENON-4-NOON")
   ask(tab)
   for control in ["Word finder", "Words that hold I"] { tab.click(control) }
   expect shown(tab) == [about_noon[0], "Hints asked: 1"]
@@ -87,7 +80,7 @@ test "the finder costs no hint, and leaves what was told" {
 }
 
 test "when the button goes, the focus stays by the hint, and Tab goes on from there" {
-  tab = open_order(3, "XENON-4-NOON")
+  tab = open_order(3, draft: "XENON-4-NOON")
   tab.focus("Ask for a hint")
   for _ in 0..3 { tab.press("enter") }
   expect tab.is_focused(css(".hints"))
@@ -97,7 +90,7 @@ test "when the button goes, the focus stays by the hint, and Tab goes on from th
 
 test "on a phone, the hint can be read while a word is chosen, in the finder too" {
   set_time_limit(120s)
-  tab = open_order(3, "XENON-4-NOON")
+  tab = open_order(3, draft: "XENON-4-NOON")
   tab.resize(320, 560)
   ask(tab, times: 3)
   wait(100ms)
@@ -112,7 +105,7 @@ test "on a phone, the hint can be read while a word is chosen, in the finder too
 }
 
 // What the specimen that's open says about hints.
-fn credit(tab: BrowserTab) -> List<Text> { tab.texts(css("dialog li"))[3..] }
+fn credit(tab: BrowserTab) -> List<Text> { label_lines(tab)[3..] }
 
 fn credit_of(tab: BrowserTab, name: Str) -> List<Text> {
   for control in ["Herbarium", name] { tab.click(control) }
@@ -123,7 +116,7 @@ fn credit_of(tab: BrowserTab, name: Str) -> List<Text> {
 
 test "a specimen keeps the count that it was pressed with, for as long as it fills its order" {
   set_time_limit(120s)
-  tab = open_order(3, "XENON-4-NOON")
+  tab = open_order(3, draft: "XENON-4-NOON")
   ask(tab, times: 3)
   for control in ["Letter O", "ONION", "Press this fern"] { tab.click(control) }
   expect credit(tab) == ["Grown with 3 hints"]
@@ -137,16 +130,16 @@ test "a specimen keeps the count that it was pressed with, for as long as it fil
   }
 
   expect credit(tab) == ["Grown with 4 hints"]
-  for control in ["Copy link", "Close"] { tab.click(control) }
+  link = specimen_link(tab)
+  tab.click("Close")
   expect credit_of(tab, "Xenonopteris noonifolia var. onionata") == []
-  (_, query) = (try tab.copied()).cut('?')
-  tab.visit("/?{try query}")
-  expect tab.texts(css("dialog li"))[0] == "XENON, with EIDER and NEST" and credit(tab) == []
+  tab.visit(link)
+  expect label_lines(tab)[0] == "XENON, with EIDER and NEST" and credit(tab) == []
 }
 
 test "a hint that another tab asked for is on the specimen, even if it never arrived" {
   set_time_limit(120s)
-  first = open_order(1, "FERN-4-EEL-REED")
+  first = open_order(1, draft: "FERN-4-EEL-REED")
   second = open_tab("/")
   ask(second)
   for control in ["REEL", "Press this fern"] { first.click(control) }
@@ -155,10 +148,9 @@ test "a hint that another tab asked for is on the specimen, even if it never arr
 
 test "a notebook from before hints were counted keeps its work, and starts counting from 0" {
   set_time_limit(120s)
-  pressed = `"pressed":[{"recipe":"FERN-4-EEL-REEL","order_number":1,"day":"2026-12-31"}]`
-  drafts = `"drafts":[[1,"FERN-4-EEL-REEL"],[2,"CROCUS-4-COCOA"]]`
-  tab = open_with_notebook(
-    "\{\"open_order\":1,{drafts},\"greenhouse\":\"\",\"uprooted\":[],{pressed}}"
+  tab = open_with_text(
+    `{"open_order":1,"drafts":[[1,"FERN-4-EEL-REEL"],[2,"CROCUS-4-COCOA"]],"greenhouse":"",`
+      + `"uprooted":[],"pressed":[{"recipe":"FERN-4-EEL-REEL","order_number":1,"day":"2026-12-31"}]}`
   )
   expect tab.count(css(".stamp")) == 1 and shown(tab) == ["Hints asked: 0"]
   tab.click("Next order")
@@ -167,11 +159,11 @@ test "a notebook from before hints were counted keeps its work, and starts count
   for control in ["Letter S", "SISAL", "Press this fern"] { tab.click(control) }
   expect credit(tab) == ["Grown with 1 hint"]
   for control in ["Close", "Herbarium", "Fernopteris eelifolia var. reelata"] { tab.click(control) }
-  expect tab.texts(css("dialog li"))[2..] == ["Grown for Lady Lavinia Loam, Dec 31, 2026"]
+  expect label_lines(tab)[2..] == ["Grown for Lady Lavinia Loam, Dec 31, 2026"]
 }
 
 test "in a short window, the last hint is scrolled into view, however quickly it's asked for" {
-  tab = open_order(44, "GLEN-6-EGRET-ZINC-QUAIL-JAY")
+  tab = open_order(44, draft: "GLEN-6-EGRET-ZINC-QUAIL-JAY")
   tab.resize(1100, 560)
   pause = each(0ms, 100ms)
   for _ in 0..3 {
@@ -194,7 +186,7 @@ test "a hint's letter opens its own words in place of the finder, and changes no
   ask(tab, times: 2)
   before = shown(tab)
   expect before == ["1 change from filling this order.", "Look at the letter R.", "Hints asked: 2"]
-  notebook = tab.stored(:unsent, "notebook")
+  notebook = saved_text(tab)
 
   letter = css("{place} button", text: "R")
   for by_keyboard in [false, true] {
@@ -202,7 +194,7 @@ test "a hint's letter opens its own words in place of the finder, and changes no
     if by_keyboard { tab.press_in(letter, "enter") } else { tab.click(letter) }
     expect tab.texts(css(".choice")) == ["RAIN", "REED", "REEL", "RILL", "ROOT", "RIVER", "RACHIS"]
     expect tab.texts(css(".chosen li")) == ["E → EEL", "R → REED"]
-    expect shown(tab) == before and tab.stored(:unsent, "notebook") == notebook
+    expect shown(tab) == before and saved_text(tab) == notebook
     bottom = if width == 320 { tab.bounding_box(css(".reminder")).y } else { 560.0 }
     expect tab.bounding_boxes(css(".choice")).all(box => 0.0 <= box.y <= bottom - box.height)
     expect tab.is_focused(css("#sprouts-title"))
@@ -218,7 +210,7 @@ test "in any window, a hint's letter brings all of its words into view" {
   set_time_limit(120s)
 
   // This has a long wish and a long hint, so its bar is as tall as any.
-  tab = open_order(21, "AZALEA-6-ZINC-LEAF")
+  tab = open_order(21, draft: "AZALEA-6-ZINC-LEAF")
   ask(tab, times: 3)
   expect shown(tab)[1] == "Look at the letter C."
   for (width, height) in [(320, 560), (640, 400), (1000, 480), (1280, 480)] {

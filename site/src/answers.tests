@@ -1,6 +1,5 @@
+import ./helpers { sorted_words }
 import ./postbag { order_numbered }
-
-fn spellings(fern: Fern) -> Text { fern.words.map(word => word.spelling()).sorted().join(" ") }
 
 test "an order of two words has just the answers that trying every pair finds" {
   sent = order_numbered(each(1..=6))
@@ -8,15 +7,15 @@ test "an order of two words has just the answers that trying every pair finds" {
   for i, first in words.all {
     for second in words.all[i..] {
       tried = sent.source.with_words([first, second])
-      if sent.is_filled_by(tried) { expected.push(spellings(tried)) }
+      if sent.is_filled_by(tried) { expected.push(sorted_words(tried)) }
     }
   }
 
-  expect all_for(sent).map(it => spellings(it)).sorted() == expected.sorted()
+  expect all_for(sent).map(it => sorted_words(it)).sorted() == expected.sorted()
 }
 
 test "an answer may have a word to spare, or one whose letter never sprouts" {
-  found = all_for(order_numbered(29)).map(it => spellings(it))
+  found = all_for(order_numbered(29)).map(it => sorted_words(it))
   expect found.has("EARTH PEPPER") and found.has("EARTH PEPPER ZINC")
 }
 

@@ -1,18 +1,18 @@
 import test_tabs { css, open_blank_tab, open_tab }
 
-import ./helpers { open_with_notebook }
+import ./helpers { caption, open_with_text, saved_text }
 import ./notebook
 
 with test_tabs
 
 test "the page opens on FERN, which can be seen at each unfurling" {
   tab = open_tab("/")
-  expect tab.texts(css(".caption")) == ["After 4 unfurlings: 43 leaves and 47 buds"]
+  expect caption(tab) == "After 4 unfurlings: 43 leaves and 47 buds"
   tab.click("Show 1 unfurling")
-  expect tab.texts(css(".caption")) == ["After 1 unfurling: 4 leaves and 5 buds"]
+  expect caption(tab) == "After 1 unfurling: 4 leaves and 5 buds"
   expect tab.texts(css(".spelled")) == ["FEELREEDN"]
   tab.click("Unfurl again")
-  expect tab.texts(css(".caption")) == ["After 4 unfurlings: 43 leaves and 47 buds"]
+  expect caption(tab) == "After 4 unfurlings: 43 leaves and 47 buds"
 }
 
 test "two tabs share one notebook, and neither loses the other's work" {
@@ -28,13 +28,13 @@ test "two tabs share one notebook, and neither loses the other's work" {
 }
 
 test "a notebook that can't be read is started afresh" {
-  tab = open_with_notebook(`{"open_order": 900}`)
+  tab = open_with_text(`{"open_order": 900}`)
   expect tab.is_visible("Order 1 of 100")
 }
 
 test "one bad field doesn't cost the herbarium" {
   damaged = `{"open_order":101,"pressed":[{"recipe":"OAK-2","day":"2027-01-08"}]}`
-  tab = open_with_notebook(damaged)
+  tab = open_with_text(damaged)
   expect tab.is_visible("Order 1 of 100")
   tab.click("RILL")
   tab.reload()
@@ -44,7 +44,7 @@ test "one bad field doesn't cost the herbarium" {
 }
 
 test "text that's no notebook at all is set aside before it's written over" {
-  tab = open_with_notebook(`{"pressed":[{"recipe":"OAK-2",`)
+  tab = open_with_text(`{"pressed":[{"recipe":"OAK-2",`)
   tab.click("RILL")
   expect tab.stored(:unsent, "notebook.unread") == `{"pressed":[{"recipe":"OAK-2",`
 }
@@ -54,7 +54,7 @@ test "a pressed fern is saved where it outlasts a crash" {
   tab = open_tab("/")
   tab.click("REEL")
   tab.click("Press this fern")
-  expect notebook.read(tab.stored(:unsent, "notebook") else "")?.has_filled(1) == true
+  expect notebook.read(saved_text(tab) else "")?.has_filled(1) == true
 }
 
 test "a notebook from an earlier release is carried on, and its own text is left alone" {

@@ -1,9 +1,8 @@
 import test_tabs { BrowserTab, css, open_tab }
 
-with test_tabs
+import ./helpers { chosen, tally }
 
-fn chosen(tab: BrowserTab) -> List<Text> { tab.texts(css(".chosen li:not(.vacant)")) }
-fn tally(tab: BrowserTab) -> List<Text> { tab.texts(css(".tally tbody td")) }
+with test_tabs
 
 test "the tally follows the words" {
   tab = open_tab("/")

@@ -6,7 +6,7 @@ import test_tabs { BrowserTab, TestColor, css, open_tab, wait }
 import ./fern { Unfurlings }
 import ./foliage
 import ./geometry { Pose }
-import ./helpers { fern_of, open_with_notebook }
+import ./helpers { caption, on_largest_d_leaf, open_order, open_planted }
 import ./recipe
 import ./wild
 
@@ -14,15 +14,9 @@ with test_tabs
 
 const canvas = css(".drawing canvas")
 
-// A place on the largest D leaf of the first order's fern, which is clear of its letter.
 fn on_d_leaf(tab: BrowserTab) -> Point {
   box = tab.bounding_box(canvas)
-  (first, frame) = (fern_of("FERN EEL REED"), Rect.sized(box.width, box.height))
-  drawn =
-    sketch.of(first, 4.0, sketch.fit(first, frame.inset(16.0)), Lens { window: frame, detail: 0.0 })
-  leaf = drawn.marks.filter(it => it.letter == :d).max_by(it => it.length.to_int_clamped())
-    else panic("no D leaf")
-  leaf.pose.turned(0.1).ahead(leaf.length * 0.6)
+  on_largest_d_leaf(Rect.sized(box.width, box.height).inset(16.0))
 }
 
 fn is_rust(tab: BrowserTab, at: Point) -> Bool {
@@ -110,13 +104,6 @@ test "the wheel and a pinch both magnify the fern" {
   expect tab.texts(css(".power")) == ["×3"]
 }
 
-fn open_planted(recipe: Str) -> BrowserTab {
-  tab = open_tab("/?fern={recipe}")
-  tab.set_reduced_motion(true)
-  tab.click("Plant it in my greenhouse")
-  tab
-}
-
 // The heading over the words that are on offer, after a tap.
 fn heading_after_tap(tab: BrowserTab, at: Point) -> Text {
   tab.point_at(canvas, at.x, at.y)
@@ -133,7 +120,7 @@ fn under(tab: BrowserTab, x: F64, y: F64) -> Point {
 
 test "in order 4, a tap picks the R on a large leaf or the round Z, and bare paper picks nothing" {
   set_time_limit(120s)
-  tab = open_with_notebook(`{"open_order": 4}`)
+  tab = open_order(4, unfurls: true)
   tab.set_frame_rate(4)
   for control in ["Letter Z", "ZEBRA", "Letter E", "EGRET"] { tab.click(control) }
   wait(4s)
@@ -259,7 +246,7 @@ test "beside a magnified leaf, a tap that just misses picks it, and one further 
 test "a fern with no leaves and no A is painted in none of A's gold" {
   set_time_limit(120s)
   tab = open_planted("DEER-9-DEER-EIDER-REED-IRIS-SEED")
-  expect tab.texts(css(".caption")) == ["After 9 unfurlings: 0 leaves and 2,497,664 buds"]
+  expect caption(tab) == "After 9 unfurlings: 0 leaves and 2,497,664 buds"
   for stage in [9, 6] {
     tab.click("Show {stage} unfurlings")
 

@@ -1,17 +1,11 @@
 import test_tabs { BrowserTab, css, open_tab, role }
 
-import ./helpers { open_with_notebook }
+import ./helpers {
+  caption, label_lines, leaf_counts, open_greenhouse, saved_text, specimen_link, tally,
+}
 
 with test_tabs
 
-fn open_greenhouse(recipe: Str) -> BrowserTab {
-  tab = open_with_notebook("\{\"greenhouse\": \"{recipe}\"}")
-  tab.set_reduced_motion(true)
-  tab.click("Greenhouse")
-  tab
-}
-
-fn caption(tab: BrowserTab) -> Text { tab.texts(css(".caption")).join("") }
 fn spelled(tab: BrowserTab) -> Text { tab.texts(css(".spelled")).join("") }
 
 test "billions of tips are counted exactly, however small they're drawn" {
@@ -19,7 +13,7 @@ test "billions of tips are counted exactly, however small they're drawn" {
   tab = open_greenhouse("ACACIA-1-ACACIA-CACTUS-ICICLE-LAUREL-SORREL-UNFURL-RIVER-EIDER")
   tab.type("Unfurlings", "12")
   expect caption(tab) == "After 12 unfurlings: 358,554,352 leaves and 2,010,653,966 buds"
-  expect tab.texts(css(".tally tbody td"))[..3] == ["T", "26.8%", "96,377,206"]
+  expect tally(tab)[..3] == ["T", "26.8%", "96,377,206"]
 }
 
 test "a seed is picked from the list, and anything else that's typed is dropped" {
@@ -88,12 +82,12 @@ fn fiddle(tab: BrowserTab, how: Fiddle) {
 test "whatever is done in the Seed field short of choosing a word, Enter saves no change" {
   set_time_limit(120s)
   tab = open_greenhouse("FROND-0-REED")
-  before = tab.stored(:unsent, "notebook")
+  before = saved_text(tab)
   tab.focus("Seed")
   for first in Fiddle.all {
     for second in [Fiddle.click, Fiddle.enter] {
       for how in [first, second, :enter] { fiddle(tab, how) }
-      expect tab.stored(:unsent, "notebook") == before and spelled(tab) == "FROND"
+      expect saved_text(tab) == before and spelled(tab) == "FROND"
     }
   }
 }
@@ -209,8 +203,7 @@ test "a fern of BRACKEN is counted, kept, helped by the finder, pressed and link
 
   for _ in 0..2 {
     expect caption(tab) == "After 4 unfurlings: 320 leaves and 137 buds"
-    expect tab.texts(css(".tally tbody td")).chunks(3).map(row => "{row[2]} {row[0]}").join(", ")
-      == "76 L, 58 O, 58 Z, 48 I, 28 H, 28 S, 21 E, 1 B, 1 K, 1 N"
+    expect leaf_counts(tab) == "76 L, 58 O, 58 Z, 48 I, 28 H, 28 S, 21 E, 1 B, 1 K, 1 N"
     tab.reload()
     tab.click("Greenhouse")
   }
@@ -219,11 +212,10 @@ test "a fern of BRACKEN is counted, kept, helped by the finder, pressed and link
   expect tab.texts(css(".near .choice")) == ["AZALEA", "AZOLLA", "CROZIER", "HAZEL"]
   expect tab.texts(css(".far .choice")) == ["QUARTZ"]
 
-  for control in ["Press this fern", "Copy link"] { tab.click(control) }
-  (_, query) = (try tab.copied()).cut('?')
-  for shown in [tab, open_tab("/?{try query}", browser: "friend")] {
+  tab.click("Press this fern")
+  for shown in [tab, open_tab(specimen_link(tab), browser: "friend")] {
     expect shown.texts(css("dialog h2")) == ["Brackenopteris crozierifolia var. rachisata"]
-    expect shown.texts(css("dialog li"))[..2]
+    expect label_lines(shown)[..2]
       == ["BRACKEN, with CROZIER, RACHIS and AZOLLA", "320 leaves after 4 unfurlings"]
   }
 }

@@ -1,6 +1,6 @@
 import test_tabs { BrowserTab, css, open_tab }
 
-import ./helpers { open_with_notebook }
+import ./helpers { Pressed, Saved, label_lines, open_greenhouse, open_with, saved_text }
 import ./notebook
 import ./words
 
@@ -38,9 +38,12 @@ test "changing a draft leaves its specimen as it was pressed" {
 }
 
 test "filling an order another way keeps the fern that filled it before" {
-  before = `"pressed": [{"recipe": "XENON-4-NOON-ONION", "order_number": 3, "day": "2026-12-31"}]`
-  draft = `"open_order": 3, "drafts": [[3, "XENON-4-EIDER-NEST"]]`
-  tab = open_with_notebook("\{{before}, {draft}}")
+  tab = open_with(Saved {
+    open_order: 3,
+    drafts: [(3, "XENON-4-EIDER-NEST")],
+    pressed: [Pressed { recipe: "XENON-4-NOON-ONION", order_number: 3, day: "2026-12-31" }],
+  })
+
   tab.click("Press this fern")
   tab.click("Close")
   tab.click("Herbarium")
@@ -48,13 +51,14 @@ test "filling an order another way keeps the fern that filled it before" {
     == ["Xenonopteris eiderifolia var. nestata", "Xenonopteris noonifolia var. onionata"]
   expect tab.texts(css(".summary")) == ["2 specimens, and 1 of 100 orders filled"]
   tab.click("Xenonopteris noonifolia var. onionata")
-  expect tab.texts(css("dialog li"))[2] == "Grown for pleasure, Dec 31, 2026"
+  expect label_lines(tab)[2] == "Grown for pleasure, Dec 31, 2026"
 }
 
 test "a saved fern that doesn't fill its order earns no stamp, and is kept as a plain specimen" {
-  tab = open_with_notebook(
-    `{"pressed": [{"recipe": "OAK-2", "order_number": 1, "day": "2027-01-08"}]}`
-  )
+  tab = open_with(Saved {
+    pressed: [Pressed { recipe: "OAK-2", order_number: 1, day: "2027-01-08" }],
+  })
+
   expect tab.is_visible("Order 1 of 100") and tab.count(css(".stamp")) == 0
   tab.click("Herbarium")
   expect tab.texts(css(".summary")) == ["1 specimen, and 0 of 100 orders filled"]
@@ -68,38 +72,38 @@ test "a saved fern that doesn't fill its order earns no stamp, and is kept as a 
   expect tab.texts(css(".summary")) == ["2 specimens, and 1 of 100 orders filled"]
 
   tab.click("Oakopteris simplex")
-  expect tab.texts(css("dialog li"))[2].starts_with("Grown for pleasure")
+  expect label_lines(tab)[2].starts_with("Grown for pleasure")
   tab.click("Discard")
   expect names(tab) == ["Fernopteris eelifolia var. reelata"]
 }
 
 test "a specimen with no date gets none from being discarded and brought back" {
-  tab = open_with_notebook(`{"pressed": [{"recipe": "OAK-2"}, {"recipe": "ASH-2"}]}`)
+  tab = open_with(Saved { pressed: [Pressed { recipe: "OAK-2" }, Pressed { recipe: "ASH-2" }] })
   for control in ["Herbarium", "Oakopteris simplex", "Discard", "Undo", "Oakopteris simplex"] {
     tab.click(control)
   }
 
-  expect tab.texts(css("dialog li"))[2] == "Grown for pleasure"
+  expect label_lines(tab)[2] == "Grown for pleasure"
   tab.click("Close")
   expect names(tab) == ["Ashopteris simplex", "Oakopteris simplex"]
 }
 
 fn saved_specimens(tab: BrowserTab) -> List<Specimen>? {
-  notebook.read(try tab.stored(:unsent, "notebook"))?.specimens()
+  notebook.read(try saved_text(tab))?.specimens()
 }
 
 test "whichever specimen is discarded, Undo leaves the herbarium as it was" {
   set_time_limit(120s)
   entries = [
-    `{"recipe": "OAK-2", "day": "2026-12-30"}`,
-    `{"recipe": "ASH-2"}`,
-    `{"recipe": "FERN-4-EEL-REEL", "order_number": 1, "day": "2026-12-31"}`,
-    `{"recipe": "FIR-2", "order_number": 2, "day": "2026-12-31"}`,
-    `{"recipe": "ELM-2", "day": "2027-01-01"}`,
-    `{"recipe": "YEW-2", "day": "2027-01-02"}`,
-    `{"recipe": "ELM-2", "day": "2027-01-03"}`,
+    Pressed { recipe: "OAK-2", day: "2026-12-30" },
+    Pressed { recipe: "ASH-2" },
+    Pressed { recipe: "FERN-4-EEL-REEL", order_number: 1, day: "2026-12-31" },
+    Pressed { recipe: "FIR-2", order_number: 2, day: "2026-12-31" },
+    Pressed { recipe: "ELM-2", day: "2027-01-01" },
+    Pressed { recipe: "YEW-2", day: "2027-01-02" },
+    Pressed { recipe: "ELM-2", day: "2027-01-03" },
   ]
-  tab = open_with_notebook("\{\"pressed\": [{entries.join(",")}]}")
+  tab = open_with(Saved { pressed: entries })
   before = try saved_specimens(tab)
   discarded = before[each(0, 1, 2, 4, 5)]
   for control in ["Herbarium", discarded.name(), "Discard"] { tab.click(control) }
@@ -115,10 +119,10 @@ test "a notebook with all hundred orders filled still has them all filled" {
   set_time_limit(120s)
   entries = pinned.lines().map(line => {
     cells = line.split_text(" | ").list()
-    "\{\"recipe\":\"{cells[2]}\",\"order_number\":{cells[0]},\"day\":\"2027-01-08\"}"
+    Pressed { recipe: cells[2], order_number: cells[0].to_int(), day: "2027-01-08" }
   })
 
-  tab = open_with_notebook("\{\"pressed\":[{entries.join(",")}]}")
+  tab = open_with(Saved { pressed: entries })
   tab.click("REEL")
   tab.click("Press this fern")
   expect tab.is_visible("That’s every order filled. No collector could ask for more.")
@@ -140,9 +144,8 @@ fn expect_in_reach(tab: BrowserTab, button: Str, width: Int, height: Int) {
 test "three specimens can be discarded under each other's notices, and all brought back" {
   set_time_limit(120s)
   (width, height) = each((390, 844), (320, 568), (1280, 800))
-  tab = open_with_notebook(`{"greenhouse": "FERN-0-EEL-REED"}`)
+  tab = open_greenhouse("FERN-0-EEL-REED", unfurls: true)
   tab.resize(width, height)
-  tab.click("Greenhouse")
   for seed in ["OAK", "TREE", "FROND"] {
     tab.type("Seed", seed)
     tab.press("enter")
@@ -165,8 +168,8 @@ test "three specimens can be discarded under each other's notices, and all broug
 test "in any window, and under any number of notices, a specimen's buttons can all be reached" {
   set_time_limit(120s)
   notices = each(1, 3, 9)
-  entries = words.all[..=notices].map(seed => "\{\"recipe\":\"{seed.spelling()}-1-EEL-REED\"}")
-  tab = open_with_notebook("\{\"pressed\":[{entries.join(",")}]}")
+  entries = words.all[..=notices].map(seed => Pressed { recipe: "{seed.spelling()}-1-EEL-REED" })
+  tab = open_with(Saved { pressed: entries })
   tab.set_reduced_motion(true)
   tab.click("Herbarium")
   for i, name in names(tab) {

@@ -1,5 +1,6 @@
 import random
 
+import ./helpers { sorted_words }
 import ./postbag { OrderNumber, order_numbered }
 import ./wording
 
@@ -21,10 +22,8 @@ fn followed(number: OrderNumber, spellings: Str) -> Text {
     draft = draft.toggled(hint.word)
   }
 
-  trail + key_of(draft)
+  trail + sorted_words(draft)
 }
-
-fn key_of(fern: Fern) -> Text { fern.words.map(word => word.spelling()).sorted().join(" ") }
 
 expect told(3, "NOON")
   == "1 change from filling this order. Look at the letter O. Give O the word ONION."
@@ -52,15 +51,15 @@ expect followed(45, "LOTUS OWL") == "1 +SORUS, LOTUS OWL SORUS"
 // changes one at a time. Any change can be undone by another, so it can start from the full ones.
 fn walk_back(sent: Order, drafts: [Fern]) -> Map<Text, Int> {
   var reached = drafts.filter(it => sent.is_filled_by(it))
-  var distances = Map.of(reached, it => (key_of(it), 0))
+  var distances = Map.of(reached, it => (sorted_words(it), 0))
   var next = 0
   while reached.get(next) is not none {
     from = copy reached[next]
-    further = distances[key_of(from)] + 1
+    further = distances[sorted_words(from)] + 1
     for word in words.all.filter(it => from.has_room_for(it.initial())) {
       changed = (copy from).toggled(word)
-      if distances.has(key_of(changed)) { continue }
-      distances[key_of(changed)] = further
+      if distances.has(sorted_words(changed)) { continue }
+      distances[sorted_words(changed)] = further
       reached.push(changed)
     }
 
@@ -83,7 +82,7 @@ test "from any draft of a two-word order, the hint is the one that trying every 
   distances = walk_back(sent, drafts)
   alphabetical = words.all.sorted_by(word => word.spelling())
   for draft in drafts {
-    changes_left = distances[key_of(draft)]
+    changes_left = distances[sorted_words(draft)]
     if changes_left == 0 {
       expect find(sent, draft) is none
       continue
@@ -91,7 +90,7 @@ test "from any draft of a two-word order, the hint is the one that trying every 
 
     helpful = alphabetical
       .filter(it => draft.has_room_for(it.initial()))
-      .filter(it => distances[key_of((copy draft).toggled(it))] == changes_left - 1)
+      .filter(it => distances[sorted_words((copy draft).toggled(it))] == changes_left - 1)
     taken_back = helpful.filter(it => draft.words.has(it))
     in_fern = helpful.filter(it => draft.letters().has(it.initial()))
     word = (taken_back + in_fern + helpful)[0]

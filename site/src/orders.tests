@@ -1,10 +1,8 @@
 import test_tabs { BrowserTab, css, open_tab, role, wait }
 
-import ./helpers { open_with_notebook }
+import ./helpers { caption, chosen, label_lines, open_order }
 
 with test_tabs
-
-fn chosen(tab: BrowserTab) -> List<Text> { tab.texts(css(".chosen li:not(.vacant)")) }
 
 test "each wish says how the fern stands, and is ticked once it's met" {
   tab = open_tab("/")
@@ -39,9 +37,9 @@ test "each order keeps its own words, even after a reload" {
 }
 
 test "a saved draft can't change an order's terms" {
-  tab = open_with_notebook(`{"drafts": [[1, "OAK-9-EEL-REEL-NUT"]]}`)
+  tab = open_order(1, draft: "OAK-9-EEL-REEL-NUT", unfurls: true)
   expect chosen(tab) == ["E → EEL", "R → REEL"]
-  expect tab.texts(css(".caption")) == ["After 4 unfurlings: 43 leaves and 47 buds"]
+  expect caption(tab) == "After 4 unfurlings: 43 leaves and 47 buds"
 }
 
 test "a fern can be pressed once it fills the order, and that leads on to the next" {
@@ -50,7 +48,7 @@ test "a fern can be pressed once it fills the order, and that leads on to the ne
   tab.click("REEL")
   tab.click("Press this fern")
   expect tab.texts(css("dialog h2")) == ["Fernopteris eelifolia var. reelata"]
-  label = tab.texts(css("dialog li"))
+  label = label_lines(tab)
   expect label[..2] == ["FERN, with EEL and REEL", "43 leaves after 4 unfurlings"]
   expect label[2].starts_with("Grown for Lady Lavinia Loam, ")
   tab.click("On to order 2")
@@ -61,7 +59,7 @@ test "a fern can be pressed once it fills the order, and that leads on to the ne
 
 test "following the hints fills a hard order" {
   set_time_limit(120s)
-  tab = open_with_notebook(`{"open_order": 100}`)
+  tab = open_order(100, unfurls: true)
   expect tab.is_disabled("Next order")
 
   // It was derived from four words, but three will do.

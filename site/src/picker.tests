@@ -1,15 +1,14 @@
 import test_tabs { BoundingBox, BrowserTab, css, open_tab, role }
 
-import ./helpers { open_with_notebook }
+import ./helpers { Saved, chosen, label_lines, open_greenhouse, open_order, open_with }
 
 with test_tabs
 
-fn chosen(tab: BrowserTab) -> List<Text> { tab.texts(css(".chosen li:not(.vacant)")) }
 fn found(tab: BrowserTab) -> List<Text> { tab.texts(css(".finds .choice")) }
 
 test "in the greenhouse, a word from the finder replaces another, and Go back restores that" {
-  tab = open_with_notebook(`{"greenhouse": "FERN-4-EEL-REED"}`)
-  for control in ["Greenhouse", "Word finder", "Words that hold V"] { tab.click(control) }
+  tab = open_greenhouse("FERN-4-EEL-REED", unfurls: true)
+  for control in ["Word finder", "Words that hold V"] { tab.click(control) }
   expect found(tab) == ["RIVER", "CLOVER", "HIVE", "IVY", "OLIVE", "QUIVER", "VELVET"]
   expect tab.texts(css(".near .choice")) == ["RIVER"]
   tab.click("RIVER")
@@ -54,11 +53,11 @@ test "a wish's letter opens the finder, where a word can be chosen to fill the o
   tab.click("REEL")
   expect chosen(tab) == ["E → EEL", "R → REEL"]
   tab.click("Press this fern")
-  expect tab.texts(css("dialog li"))[3..] == ["Grown unaided"]
+  expect label_lines(tab)[3..] == ["Grown unaided"]
 }
 
 test "each letter that a wish names can be picked" {
-  tab = open_with_notebook(`{"open_order": 40}`)
+  tab = open_order(40, unfurls: true)
   expect tab.texts(css(".wishes button")) == ["O", "B", "V", "M", "E"]
   for letter in ["M", "E"] {
     tab.click(css(".wishes button", text: letter))
@@ -106,12 +105,8 @@ fn expect_whole(tab: BrowserTab, slips: Str) {
 
 test "the longest words are whole in Your words, among a letter's choices and in the finder" {
   set_time_limit(120s)
-  tab = open_with_notebook(
-    `{"greenhouse": "BRACKEN-1-CROZIER-BRACKEN-RACHIS-AZOLLA-MEADOW-PINNA-SORUS"}`
-  )
-  tab.set_reduced_motion(true)
+  tab = open_greenhouse("BRACKEN-1-CROZIER-BRACKEN-RACHIS-AZOLLA-MEADOW-PINNA-SORUS")
   tab.resize(each(320, 360, 1280), 800)
-  tab.click("Greenhouse")
   expect_whole(tab, ".chosen li:not(.vacant)")
   for control in ["Letter B", "Letter C", "Word finder", "Words that hold R"] {
     tab.click(control)
@@ -124,9 +119,7 @@ test "the longest words are whole in Your words, among a letter's choices and in
 test "however narrow the window is beside the text, nothing runs out of a panel or shrinks" {
   set_time_limit(120s)
   longest = "BRACKEN-1-CROZIER-BRACKEN-MEADOW-WILLOW-DAMSON-QUINOA-UPLAND"
-  tab = open_with_notebook(
-    "\{\"greenhouse\": \"{longest}\", \"drafts\": [[1, \"FERN-4-CROZIER-BRACKEN\"]]}"
-  )
+  tab = open_with(Saved { greenhouse: longest, drafts: [(1, "FERN-4-CROZIER-BRACKEN")] })
   tab.set_reduced_motion(true)
   for control in each(
     ["Greenhouse", "Letter B"],

@@ -1,6 +1,6 @@
 import test_tabs { becomes_true, css, open_tab, wait }
 
-import ./helpers { open_with_notebook }
+import ./helpers { Pressed, Saved, chosen, label_lines, open_with, saved_text, specimen_link }
 
 with test_tabs
 
@@ -8,18 +8,17 @@ test "a link shows a friend the same specimen, which they can plant" {
   tab = open_tab("/")
   tab.click("REEL")
   tab.click("Press this fern")
-  tab.click("Copy link")
-  (_, query) = (tab.copied() else "").cut('?')
-  expect query == "fern=FERN-4-EEL-REEL"
+  link = specimen_link(tab)
+  expect link == "/?fern=FERN-4-EEL-REEL"
 
-  friend = open_tab("/?{query else ""}", browser: "friend")
-  expect friend.texts(css("dialog li"))
+  friend = open_tab(link, browser: "friend")
+  expect label_lines(friend)
     == ["FERN, with EEL and REEL", "43 leaves after 4 unfurlings", "Grown for pleasure"]
-  expect friend.stored(:unsent, "notebook") is none
+  expect saved_text(friend) is none
   friend.click("Plant it in my greenhouse")
   friend.reload()
   friend.click("Greenhouse")
-  expect friend.texts(css(".chosen li:not(.vacant)")) == ["E → EEL", "R → REEL"]
+  expect chosen(friend) == ["E → EEL", "R → REEL"]
 }
 
 test "a damaged link is explained, and the game goes on" {
@@ -61,10 +60,11 @@ test "a specimen is saved as a picture" {
   expect picture.body.be32(16) == 2400 and picture.body.be32(20) == 3040
 }
 
-fn picture_with(hints: Str) -> List<u8> {
-  tab = open_with_notebook(
-    "\{\"pressed\":[\{\"recipe\":\"FERN-4-EEL-REEL\",\"order_number\":1,\"hints\":{hints}}]}"
-  )
+fn picture_with(hints: Int) -> List<u8> {
+  tab = open_with(Saved {
+    pressed: [Pressed { recipe: "FERN-4-EEL-REEL", order_number: 1, hints }],
+  })
+
   earlier = tab.downloads().size
   for control in ["Herbarium", "Fernopteris eelifolia var. reelata", "Save picture"] {
     tab.click(control)
@@ -79,7 +79,7 @@ fn picture_with(hints: Str) -> List<u8> {
 
 test "a specimen's picture depends on its count of hints" {
   set_time_limit(120s)
-  pictures = ["3", "3", "4"].map(hints => picture_with(hints))
+  pictures = [3, 3, 4].map(hints => picture_with(hints))
   expect pictures[0] == pictures[1] and pictures[0] != pictures[2]
 }
 

@@ -1,7 +1,5 @@
 import ./fern { Unfurlings }
-import ./helpers { fern_from, fern_of, largest, largest_with_crozier }
-
-type Shallow = Int where 0 <= it <= 4
+import ./helpers { Shallow, fern_from, fern_of, largest, largest_with_crozier }
 
 const frame = Rect.sized(600.0, 500.0)
 

@@ -1,11 +1,9 @@
-import ./helpers { fern_from, fern_of }
+import ./helpers { Shallow, fern_from, fern_of }
 
 expect words.spell(opening(fern_of("FERN EEL REED", unfurlings: 0), 99)) == "FERN"
 expect words.spell(opening(fern_of("FERN EEL REED", unfurlings: 1), 99)) == "FEELREEDN"
 expect words.spell(opening(fern_of("FERN EEL REED", unfurlings: 2), 99)) == "FEELEELLREEDEELEELDN"
 expect words.spell(opening(fern_of("FERN EEL REED", unfurlings: 12), 12)) == "FEELEELLEELE"
-
-type Shallow = Int where 0 <= it <= 4
 
 test "the opening, and the letters that have sprouted, agree with the whole fern written out" (
   seed: u8,
