@@ -1,7 +1,7 @@
 import test_tabs { BrowserTab, css, open_tab, role }
 
 import ./helpers {
-  caption, label_lines, leaf_counts, open_greenhouse, saved_text, specimen_link, tally,
+  caption, chosen, label_lines, leaf_counts, open_greenhouse, saved_text, specimen_link, tally,
 }
 
 with test_tabs
@@ -190,34 +190,67 @@ test "the fern lover's words take their places among their letters' words" {
   expect words_for(tab, "E") == "EEL ELM EARTH EGRET EIDER ELDER"
 }
 
-test "a fern of BRACKEN is counted, kept, helped by the finder, pressed and linked like any other" {
-  set_time_limit(120s)
+// Its seed and its words are all among those that no order was derived from.
+const bracken = "BRACKEN-4-CROZIER-RACHIS-AZOLLA"
+
+fn expect_bracken_counted(tab: BrowserTab) {
+  expect caption(tab) == "After 4 unfurlings: 320 leaves and 137 buds"
+  expect leaf_counts(tab) == "76 L, 58 O, 58 Z, 48 I, 28 H, 28 S, 21 E, 1 B, 1 K, 1 N"
+}
+
+test "BRACKEN is offered as a seed" {
   tab = open_greenhouse("")
   tab.type("Seed", "BR")
   expect tab.texts(role(:option)) == ["BRIAR", "BRACKEN"]
+  tab.click(role(:option, "BRACKEN"))
+  expect tab.value("Seed") == "BRACKEN"
+}
+
+test "a fern of BRACKEN is counted like any other" {
+  expect_bracken_counted(open_greenhouse(bracken))
+}
+
+test "a fern of BRACKEN that's grown by hand is kept over a reload" {
+  set_time_limit(120s)
+  tab = open_greenhouse("")
+  tab.type("Seed", "BR")
   for control in [role(:option, "BRACKEN"), "Clear words"] { tab.click(control) }
   tab.type("Unfurlings", "4")
   for control in ["Letter C", "CROZIER", "Letter R", "RACHIS", "Letter A", "AZOLLA"] {
     tab.click(control)
   }
 
-  for _ in 0..2 {
-    expect caption(tab) == "After 4 unfurlings: 320 leaves and 137 buds"
-    expect leaf_counts(tab) == "76 L, 58 O, 58 Z, 48 I, 28 H, 28 S, 21 E, 1 B, 1 K, 1 N"
-    tab.reload()
-    tab.click("Greenhouse")
-  }
+  expect_bracken_counted(tab)
+  tab.reload()
+  tab.click("Greenhouse")
+  expect_bracken_counted(tab)
+  expect chosen(tab) == ["C → CROZIER", "R → RACHIS", "A → AZOLLA"]
+}
 
+test "the finder lists AZOLLA and CROZIER among the words that hold Z" {
+  tab = open_greenhouse(bracken)
   for control in ["Word finder", "Words that hold Z"] { tab.click(control) }
   expect tab.texts(css(".near .choice")) == ["AZALEA", "AZOLLA", "CROZIER", "HAZEL"]
   expect tab.texts(css(".far .choice")) == ["QUARTZ"]
+}
 
+fn expect_bracken_labeled(tab: BrowserTab) {
+  expect tab.texts(css("dialog h2")) == ["Brackenopteris crozierifolia var. rachisata"]
+  expect label_lines(tab)[..2]
+    == ["BRACKEN, with CROZIER, RACHIS and AZOLLA", "320 leaves after 4 unfurlings"]
+}
+
+test "a fern of BRACKEN is pressed like any other" {
+  tab = open_greenhouse(bracken)
   tab.click("Press this fern")
-  for shown in [tab, open_tab(specimen_link(tab), browser: "friend")] {
-    expect shown.texts(css("dialog h2")) == ["Brackenopteris crozierifolia var. rachisata"]
-    expect label_lines(shown)[..2]
-      == ["BRACKEN, with CROZIER, RACHIS and AZOLLA", "320 leaves after 4 unfurlings"]
-  }
+  expect_bracken_labeled(tab)
+}
+
+test "a link to a fern of BRACKEN shows a friend the same specimen" {
+  set_time_limit(120s)
+  tab = open_greenhouse(bracken)
+  tab.click("Press this fern")
+  expect_bracken_labeled(open_tab(specimen_link(tab), browser: "friend"))
 }
 
 test "Surprise me draws on words that no order was derived from" {
