@@ -1,6 +1,6 @@
 import test_tabs { BrowserTab, css, open_tab }
 
-import ./helpers { chosen, tally }
+import ./helpers { caption, chosen, label_lines, leaf_counts, open_planted, tally }
 
 with test_tabs
 
@@ -49,4 +49,37 @@ test "in an order, RACHIS replaces REED, and BRACKEN has to wait for a spare wor
   expect not tally(tab).has("D") and tab.is_disabled("Press this fern")
   tab.click("Letter B")
   expect tab.is_disabled("BRACKEN")
+}
+
+test "the tally can be sorted by letter, and stays so when the words change" {
+  tab = open_tab("/")
+  tab.click("Leaf")
+  expect leaf_counts(tab) == "4 D, 1 F, 37 L, 1 N"
+  tab.click("RILL")
+  expect leaf_counts(tab) == "1 F, 4 I, 23 L, 1 N"
+}
+
+test "an earlier unfurling is only a view, which lasts until the words change" {
+  tab = open_tab("/")
+  for control in ["REEL", "Show 1 unfurling"] { tab.click(control) }
+  expect caption(tab) == "After 1 unfurling: 4 leaves and 5 buds"
+  expect leaf_counts(tab) == "41 L, 1 F, 1 N"
+  tab.click("Press this fern")
+  expect label_lines(tab)[1] == "43 leaves after 4 unfurlings"
+  tab.click("Close")
+  expect caption(tab) == "After 1 unfurling: 4 leaves and 5 buds"
+  tab.click("RILL")
+  expect caption(tab) == "After 4 unfurlings: 29 leaves and 17 buds"
+}
+
+test "a fern with eight words takes no ninth, but a word can be swapped in its place" {
+  tab = open_planted("FERN-2-ASH-BEE-DEW-EEL-FIR-IVY-JAY-NUT")
+  expect caption(tab) == "After 2 unfurlings: 12 leaves and 8 buds"
+  tab.click("Letter R")
+  expect tab.count(css(".choice")) == 7 and tab.count(css(".choice:disabled")) == 7
+  expect tab.is_visible("No words to spare. Take one back first.")
+  for control in ["Letter E", "ELM"] { tab.click(control) }
+  expect chosen(tab)
+    == ["A → ASH", "B → BEE", "D → DEW", "E → ELM", "F → FIR", "I → IVY", "J → JAY", "N → NUT"]
+  expect caption(tab) == "After 2 unfurlings: 13 leaves and 5 buds"
 }

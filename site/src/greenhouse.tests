@@ -8,6 +8,18 @@ with test_tabs
 
 fn spelled(tab: BrowserTab) -> Text { tab.texts(css(".spelled")).join("") }
 
+test "a new greenhouse has a fern growing, with nothing saved and nothing to go back to" {
+  set_time_limit(120s)
+  tab = open_tab("/")
+  tab.click("Greenhouse")
+  expect tab.value("Seed") == "FROND" and chosen(tab) == ["R → ROOT", "O → OTTER", "E → EEL"]
+  expect caption(tab) == "After 8 unfurlings: 4,278 leaves and 4,973 buds"
+  expect tab.is_visible("E grows into…")
+  expect leaf_counts(tab) == "2,664 T, 1,611 L, 1 D, 1 F, 1 N"
+  expect tab.texts(css(".tally .share"))[2..] == ["under 0.1%", "under 0.1%", "under 0.1%"]
+  expect tab.is_disabled("Go back") and saved_text(tab) is none
+}
+
 test "billions of tips are counted exactly, however small they're drawn" {
   set_time_limit(120s)
   tab = open_greenhouse("ACACIA-1-ACACIA-CACTUS-ICICLE-LAUREL-SORREL-UNFURL-RIVER-EIDER")

@@ -1,6 +1,8 @@
-import test_tabs { BrowserTab, css, open_tab }
+import test_tabs { BrowserTab, TestColor, css, open_tab, wait }
 
-import ./helpers { Pressed, Saved, label_lines, open_greenhouse, open_with, saved_text }
+import ./helpers {
+  Pressed, Saved, label_lines, open_greenhouse, open_with, open_with_text, saved_text,
+}
 import ./notebook
 import ./words
 
@@ -86,6 +88,46 @@ test "a specimen with no date gets none from being discarded and brought back" {
   expect label_lines(tab)[2] == "Grown for pleasure"
   tab.click("Close")
   expect names(tab) == ["Ashopteris simplex", "Oakopteris simplex"]
+}
+
+test "an entry whose fern can't be read isn't shown, and stays in the notebook" {
+  tab = open_with_text(`{"open_order":0,"pressed":[{"recipe":"OAK-2-BRACKET"},{"recipe":"ASH-1"}]}`)
+  for control in ["REEL", "Press this fern", "Close", "Herbarium"] { tab.click(control) }
+  expect tab.texts(css(".summary")) == ["2 specimens, and 1 of 100 orders filled"]
+  expect names(tab) == ["Fernopteris eelifolia var. reelata", "Ashopteris simplex"]
+  expect (try saved_text(tab)).contains(`{"recipe":"OAK-2-BRACKET"}`)
+}
+
+// A row of a thumbnail's pixels, through the label's line about hints. A sheet is 600 by 760.
+fn credit_pixels(tab: BrowserTab) -> List<TestColor> {
+  thumbnail = css(".herbarium canvas")
+  box = tab.bounding_box(thumbnail)
+  (across, down) = (box.width / 600.0, box.height / 760.0)
+  List.filled_by(40, i => tab.color_at(thumbnail, (320.0 + F64(i) * 3.0) * across, 716.0 * down))
+}
+
+test "a thumbnail is drawn again when another tab presses its fern with another count of hints" {
+  set_time_limit(120s)
+  first = open_tab("/")
+  for control in ["REEL", "Press this fern", "Close", "Herbarium"] { first.click(control) }
+  wait(1s)
+  unaided = credit_pixels(first)
+
+  second = open_tab("/")
+  for control in ["Take back REEL", "Ask for a hint", "REEL", "Press this fern"] {
+    second.click(control)
+  }
+
+  wait(1s)
+  redrawn = credit_pixels(first)
+  expect names(first) == ["Fernopteris eelifolia var. reelata"] and redrawn != unaided
+
+  // It's just what a herbarium that's opened now draws.
+  for control in ["Close", "Herbarium"] { second.click(control) }
+  wait(1s)
+  expect credit_pixels(second) == redrawn
+  first.click("Fernopteris eelifolia var. reelata")
+  expect label_lines(first)[3] == "Grown with 1 hint"
 }
 
 fn saved_specimens(tab: BrowserTab) -> List<Specimen>? {

@@ -1,6 +1,6 @@
 import test_tabs { BoundingBox, BrowserTab, css, open_tab, role }
 
-import ./helpers { Saved, chosen, label_lines, open_greenhouse, open_order, open_with }
+import ./helpers { Saved, caption, chosen, label_lines, open_greenhouse, open_order, open_with }
 
 with test_tabs
 
@@ -40,6 +40,58 @@ test "a letter's own words come back when they're asked for, or the order turns"
   expect tab.is_visible("R grows into…") and found(tab) == []
   for control in ["Word finder", "Next order"] { tab.click(control) }
   expect tab.is_visible("C grows into…") and found(tab) == []
+}
+
+test "the finder opens at the letter that's picked, and looking at another there leaves that" {
+  set_time_limit(120s)
+  tab = open_tab("/")
+  for control in ["Greenhouse", "Letter T", "Word finder"] { tab.click(control) }
+  expect tab.is_visible("27 words hold T after the first letter")
+  tab.click("Words that hold V")
+  expect tab.is_visible("7 words hold V after the first letter")
+  tab.click("Pick a letter")
+  expect tab.is_visible("T grows into…")
+  tab.click("Word finder")
+  expect tab.is_visible("27 words hold T after the first letter")
+}
+
+test "a new seed leaves the finder where it is, and picks the last word's letter behind it" {
+  set_time_limit(120s)
+  tab = open_tab("/")
+  for control in ["Greenhouse", "Letter T", "Word finder", "Words that hold V"] {
+    tab.click(control)
+  }
+
+  tab.type("Seed", "OAK")
+  tab.press("enter")
+  expect tab.is_visible("7 words hold V after the first letter")
+  expect caption(tab) == "After 8 unfurlings: 1,835 leaves and 2,122 buds"
+  tab.click("Pick a letter")
+  expect tab.is_visible("E grows into…")
+}
+
+// Orders 84 and 85 both grow from QUINOA.
+test "turning to an order with the same seed closes the finder, and keeps the letter" {
+  tab = open_order(84)
+  for control in ["Letter N", "Word finder", "Words that hold V", "Word finder"] {
+    tab.click(control)
+  }
+
+  expect tab.is_visible("7 words hold V after the first letter")
+  tab.click("Next order")
+  expect tab.is_visible("N grows into…") and found(tab) == []
+}
+
+test "the picker starts afresh in each room, and another tab's order is nothing to the greenhouse" {
+  set_time_limit(120s)
+  tab = open_order(1)
+  for control in ["Letter N", "Word finder", "Greenhouse"] { tab.click(control) }
+  expect tab.is_visible("E grows into…")
+  for control in ["Word finder", "Words that hold V"] { tab.click(control) }
+  open_tab("/").click("Next order")
+  expect tab.is_visible("7 words hold V after the first letter")
+  tab.click("Orders")
+  expect tab.is_visible("C grows into…")
 }
 
 test "a wish's letter opens the finder, where a word can be chosen to fill the order" {

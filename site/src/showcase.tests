@@ -21,8 +21,17 @@ test "a link shows a friend the same specimen, which they can plant" {
   expect chosen(friend) == ["E → EEL", "R → REEL"]
 }
 
+test "closing a link's specimen takes it out of the address, and changes nothing else" {
+  tab = open_tab("/?fern=FERN-4-EEL-REEL")
+  tab.click("Close")
+  expect tab.address() == "/" and tab.count(css("dialog")) == 0
+  expect tab.is_visible("Order 1 of 100") and chosen(tab) == ["E → EEL", "R → REED"]
+  expect saved_text(tab) is none
+}
+
 test "a damaged link is explained, and the game goes on" {
-  tab = open_tab(each("/?fern=FERN-4-EEL-ELM", "/?fern=FERN-4-BRACKET"))
+  sent = each("FERN-4-EEL-ELM", "FERN-4-BRACKET", "fern-4-eel", "FERN-04-EEL", "FERN-4-EEL-")
+  tab = open_tab("/?fern={sent}")
   expect tab.is_visible("That link doesn’t describe a fern that can be grown.")
   expect tab.count(css("dialog")) == 0 and tab.is_visible("Order 1 of 100")
 }
