@@ -16,51 +16,77 @@ fn salvage(text: Str) -> Notebook? {
   doc = json.parse_with(text, lenient) catch _ { return none }
   if doc.root().value() is not :object(_) { return none }
 
-  var book = Notebook {
+  pressed = list_at(doc.at("pressed"), entry_at)
+  told = by_order_at(doc.at("told"), told_at)
+  Notebook {
     open_order: order_number_at(doc.at("open_order")) else 1,
-    greenhouse: doc.at("greenhouse").as_text() else "",
+    drafts: by_order_at(doc.at("drafts"), text_at),
+    greenhouse: text_at(doc.at("greenhouse")) else "",
+    uprooted: list_at(doc.at("uprooted"), text_at),
+    pressed,
+    hint_counts: restored(
+      by_order_at(doc.at("hint_counts"), hint_count_at),
+      most_hints_shown(told, pressed),
+    ),
+    told,
   }
-
-  for pair in doc.at("drafts").as_list() else json.no_items {
-    number = order_number_at(pair.item(0)) else continue
-    book.drafts[number] = pair.item(1).as_text() else continue
-  }
-
-  for step in doc.at("uprooted").as_list() else json.no_items {
-    book.uprooted.push(step.as_text() else continue)
-  }
-
-  for entry in doc.at("pressed").as_list() else json.no_items {
-    book.pressed.push(Entry {
-      recipe: entry.at("recipe").as_text() else continue,
-      order_number: order_number_at(entry.at("order_number")),
-      day: Date.parse(entry.at("day").as_text() else ""),
-      hints: hint_count_at(entry.at("hints")),
-    })
-  }
-
-  for pair in doc.at("told").as_list() else json.no_items {
-    number = order_number_at(pair.item(0)) else continue
-    book.told[number] = Told {
-      recipe: pair.item(1).at("recipe").as_text() else continue,
-      askings: Askings.of(pair.item(1).at("askings").as_int() else continue) else continue,
-    }
-  }
-
-  // If a count is lost, it starts again from the hints that are known to have been given.
-  for number, told in book.told { book.hint_counts[number] = told.askings }
-  for entry in book.pressed {
-    number = entry.order_number else continue
-    book.hint_counts[number] = max(entry.hints else continue, book.hint_counts.get(number) else 0)
-  }
-
-  for pair in doc.at("hint_counts").as_list() else json.no_items {
-    number = order_number_at(pair.item(0)) else continue
-    book.hint_counts[number] = hint_count_at(pair.item(1)) else continue
-  }
-
-  book
 }
+
+// A count that could be read stands. One that's lost starts again from what the notebook shows.
+fn restored(readable: Map<Int, HintCount>, shown: Map<Int, HintCount>) -> Map<Int, HintCount> {
+  Map.of(
+    shown.keys() + readable.keys(),
+    number => (number, readable.get(number) else shown[number]),
+  )
+}
+
+// The most hints that each order is known to have had, from its own hint and from its specimens.
+fn most_hints_shown(told: Map<Int, Told>, pressed: [Entry]) -> Map<Int, HintCount> {
+  in_hints = told.map((number, it) => (number, Int(it.askings)))
+  on_specimens = pressed.filter_map(entry => (Int(try entry.order_number), Int(try entry.hints)))
+  var most = Map<Int, HintCount>()
+  for (number, count) in in_hints + on_specimens {
+    most[number] = max(count, most.get(number) else 0)
+  }
+
+  most
+}
+
+// The items of a list that can be read.
+fn list_at<T>(node: json.Node, item_at: fn(json.Node) -> T?) -> List<T> {
+  var items = List<T>()
+  for item in node.as_list() else json.no_items { items.push(item_at(item) else continue) }
+  items
+}
+
+// The same for a list of pairs, each of which has an order's number and a value.
+fn by_order_at<T>(node: json.Node, value_at: fn(json.Node) -> T?) -> Map<Int, T> {
+  var values = Map<Int, T>()
+  for pair in node.as_list() else json.no_items {
+    number = order_number_at(pair.item(0)) else continue
+    values[number] = value_at(pair.item(1)) else continue
+  }
+
+  values
+}
+
+fn entry_at(node: json.Node) -> Entry? {
+  Entry {
+    recipe: try text_at(node.at("recipe")),
+    order_number: order_number_at(node.at("order_number")),
+    day: Date.parse(node.at("day").as_text() else ""),
+    hints: hint_count_at(node.at("hints")),
+  }
+}
+
+fn told_at(node: json.Node) -> Told? {
+  Told {
+    recipe: try text_at(node.at("recipe")),
+    askings: try Askings.of(try node.at("askings").as_int()),
+  }
+}
+
+fn text_at(node: json.Node) -> Text? { try node.as_text() }
 
 fn hint_count_at(node: json.Node) -> HintCount? { HintCount.of(try node.as_int()) }
 

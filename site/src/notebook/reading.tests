@@ -123,3 +123,25 @@ test "a specimen's damaged count costs only itself, and a good one stands in for
   expect with_counts("4", bad)?.pressed == [Entry { ..filling, hints: 4 }]
   expect with_counts("4", bad)?.hints_asked(1) == 4
 }
+
+// Order 1 has a hint that was asked for twice, and a specimen. The bad field has it salvaged.
+test "a count that can be read stands, and a lost one is the larger of its hint's and specimen's" {
+  (on_specimen, on_order, expected) = each((1, -1, 2), (4, -1, 4), (4, 1, 1), (4, 0, 0), (1, 7, 7))
+  pressed = json.fill_raw(`[{"recipe": "OAK-2", "order_number": 1, "hints": ?}]`, on_specimen)
+  hint = json.fill_raw(`[[1, {"recipe": "FERN-4", "askings": 2}]]`)
+  text = json.fill(
+    `{"open_order": 0, "pressed": ?, "hint_counts": [[1, ?]], "told": ?}`,
+    pressed,
+    on_order,
+    hint,
+  )
+  expect read(text)?.hints_asked(1) == expected
+}
+
+test "a notebook is written just as it has been since hints were counted" {
+  text = `{"open_order":2,"drafts":[[3,"XENON-4-NOON"]],"greenhouse":"OAK-3","uprooted":[""],`
+    + `"pressed":[{"recipe":"FERN-4-EEL-REEL","order_number":1,"day":"2027-01-08","hints":4}],`
+    + `"hint_counts":[[3,5],[1,4]],"told":[[3,{"recipe":"XENON-4-NOON","askings":2}]]}`
+  expect json.encode(try read(text)) == text
+  expect json.encode(try salvage(text)) == text
+}
