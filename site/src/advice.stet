@@ -16,13 +16,14 @@ var solved = Map<Int, Solved>()
 
 live number: OrderNumber = saved.book.open_order
 live draft = saved.book.draft(@number)
-live askings = saved.book.askings(@number)
-live is_waiting = @askings > 0 and @solved.get(@number)?.draft != @draft
+live lines_revealed = saved.book.lines_revealed(@number)
+live is_waiting = @lines_revealed > 0 and @solved.get(@number)?.draft != @draft
 
+// What the player has been told, a line at a time.
 pub live told: List<List<Piece>> = if @is_waiting {
   [[:text("Looking for the nearest fern…")]]
 } else if @solved.get(@number)?.found is some(found) {
-  wording.telling(found)[..@askings]
+  wording.telling(found)[..@lines_revealed]
 } else {
   []
 }
@@ -61,9 +62,9 @@ pub view Advice(on.pick: Letter) {
       if saved.book.offers_hint(@number) {
         <button class="link" on.click={ask()}>"Ask for a hint"</button>
       }
-      <small>"Hints asked: {saved.book.hints_asked(@number).with_commas()}"</small>
+      <small>"Hints asked: {saved.book.hint_count(@number).with_commas()}"</small>
     </p>
-    <div class="told" role="status" aria-atomic="false" style.min-height="{@askings}lh">
+    <div class="told" role="status" aria-atomic="false" style.min-height="{@lines_revealed}lh">
       for i, line in @told key i { <p><Line pieces={line} on.pick={on.pick(value)}/></p> }
     </div>
   </div>

@@ -12,15 +12,18 @@ import ./words
 
 part notebook/reading, notebook/drafts, notebook/hints, notebook/steps, notebook/specimens
 
-const most_askings = 3
+// Each asking reveals one more of a hint's lines.
+const lines_in_a_hint = 3
 
+pub type HintLines = Int where 0 <= it <= lines_in_a_hint
+
+// How often a hint has ever been asked for an order.
 pub type HintCount = Int where it >= 0
-pub type Askings = Int where 0 <= it <= most_askings
 
-// How often a hint has been asked for since a draft last changed. What it said isn't saved, but
-// worked out again, so nothing that's saved can make it untrue.
-data Told { recipe: Text, askings: Askings }
-Told is Json
+// How much of a hint has been revealed, and for which draft. What it said isn't saved, but worked
+// out again, so nothing that's saved can make it untrue.
+data OpenHint { recipe: Text, lines_revealed: HintLines }
+OpenHint is Json { lines_revealed as "askings" }
 
 pub data Entry { recipe: Text, order_number: OrderNumber?, day: Date?, hints: HintCount? = none }
 pub Entry is Json
@@ -33,7 +36,7 @@ pub type Notebook {
   uprooted: List<Text> = [],  // What the greenhouse held before, with the latest last.
   pressed: List<Entry> = [],
   hint_counts: Map<Int, HintCount> = Map(),
-  told: Map<Int, Told> = Map(),
+  open_hints: Map<Int, OpenHint> = Map(),
 }
   // Only asking changes an order's count of hints, and that never takes it down.
   claim every method except [ask_for_hint] { @hint_counts == old @hint_counts }
@@ -65,7 +68,8 @@ pub type Notebook {
     }
   }
 
-pub Notebook is Json
+// Here and in OpenHint, a field is saved under the name that players' notebooks already have.
+pub Notebook is Json { open_hints as "told" }
 
 pub fn Notebook.new() -> Notebook { Notebook {} }
 

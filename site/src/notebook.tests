@@ -5,8 +5,9 @@ fn Notebook.choose(edit self, number: OrderNumber, spelling: Str) {
   @keep_draft(number, @draft(number).toggled(words.named(spelling)))
 }
 
+// The lines of an order's hint that are revealed, and its count of hints.
 fn Notebook.hints(self, number: OrderNumber) -> (Int, Int) {
-  (@askings(number), @hints_asked(number))
+  (@lines_revealed(number), @hint_count(number))
 }
 
 // The first two fill order 1, the third fills order 2, and the rest are near misses.

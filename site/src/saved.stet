@@ -28,7 +28,7 @@ pub fn go_back_in_greenhouse() { @slot.change(it => it.go_back()) }
 // Returns none if the fern doesn't fill the order.
 pub fn fill(number: OrderNumber, fern: Fern) -> Specimen? {
   day = today()
-  (is_filled, hints) = @slot.change(it => (it.fill(number, fern, day), it.hints_asked(number)))
+  (is_filled, hints) = @slot.change(it => (it.fill(number, fern, day), it.hint_count(number)))
   if is_filled { Specimen { fern, order_number: number, day, hints } } else { none }
 }
 

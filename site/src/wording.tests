@@ -6,14 +6,14 @@ expect share(89_999, 100_000) == "89.9%"
 expect share(30_001, 100_000) == "over 30%"
 expect share(1, 5000) == "under 0.1%"
 
-fn told(asked: Wish) -> Text {
+fn worded(asked: Wish) -> Text {
   "{request(asked)}: {standing(asked, Census.of(fern_of("FERN EEL REED")))}"
 }
 
-expect told(:share_between(:d, 5, 10)) == "From 5% to 10% D leaves: 9.3%"
-expect told(:exactly(:l, 12)) == "Exactly 12 L leaves: 37"
-expect told(:twice_as_many(:l, :d)) == "Some D leaves, and at least twice as many L: 4 D and 37 L"
-expect told(:leaves_at_least(2000)) == "At least 2,000 leaves in all: 43"
+expect worded(:share_between(:d, 5, 10)) == "From 5% to 10% D leaves: 9.3%"
+expect worded(:exactly(:l, 12)) == "Exactly 12 L leaves: 37"
+expect worded(:twice_as_many(:l, :d)) == "Some D leaves, and at least twice as many L: 4 D and 37 L"
+expect worded(:leaves_at_least(2000)) == "At least 2,000 leaves in all: 43"
 
 // What a player would take a shown share to be, in hundredths of a percent.
 fn as_read(shown: Str) -> Int {

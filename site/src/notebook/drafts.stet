@@ -7,22 +7,22 @@ pub fn Notebook.keep_draft(edit self, number: OrderNumber, fern: Fern) {
     other == number or @drafts.get(other) == (old @drafts).get(other)
   }
 
-  // What was told about this draft stays just if its words do, and no other order's is touched.
-  claim @told.get(number)
-    == if (old @told).get(number)?.recipe == @drafts.get(number) {
-      (old @told).get(number)
+  // This draft's hint stays open just if its words do, and no other order's is touched.
+  claim @open_hints.get(number)
+    == if (old @open_hints).get(number)?.recipe == @drafts.get(number) {
+      (old @open_hints).get(number)
     } else {
       none
     }
 
   claim every other: Int {
-    other == number or @told.get(other) == (old @told).get(other)
+    other == number or @open_hints.get(other) == (old @open_hints).get(other)
   }
 
-  claim identical(self, Notebook { ..old self, drafts: @drafts, told: @told })
+  claim identical(self, Notebook { ..old self, drafts: @drafts, open_hints: @open_hints })
 
   written = recipe.write(fern)
-  if @told.get(number)?.recipe != written { _ = @told.swap_remove(number) }
+  if @open_hints.get(number)?.recipe != written { _ = @open_hints.swap_remove(number) }
   @drafts[number] = written
 }
 

@@ -17,7 +17,7 @@ fn salvage(text: Str) -> Notebook? {
   if doc.root().value() is not :object(_) { return none }
 
   pressed = list_at(doc.at("pressed"), entry_at)
-  told = by_order_at(doc.at("told"), told_at)
+  open_hints = by_order_at(doc.at("told"), open_hint_at)
   Notebook {
     open_order: order_number_at(doc.at("open_order")) else 1,
     drafts: by_order_at(doc.at("drafts"), text_at),
@@ -26,9 +26,9 @@ fn salvage(text: Str) -> Notebook? {
     pressed,
     hint_counts: restored(
       by_order_at(doc.at("hint_counts"), hint_count_at),
-      most_hints_shown(told, pressed),
+      most_hints_shown(open_hints, pressed),
     ),
-    told,
+    open_hints,
   }
 }
 
@@ -41,8 +41,8 @@ fn restored(readable: Map<Int, HintCount>, shown: Map<Int, HintCount>) -> Map<In
 }
 
 // The most hints that each order is known to have had, from its own hint and from its specimens.
-fn most_hints_shown(told: Map<Int, Told>, pressed: [Entry]) -> Map<Int, HintCount> {
-  in_hints = told.map((number, it) => (number, Int(it.askings)))
+fn most_hints_shown(open_hints: Map<Int, OpenHint>, pressed: [Entry]) -> Map<Int, HintCount> {
+  in_hints = open_hints.map((number, it) => (number, Int(it.lines_revealed)))
   on_specimens = pressed.filter_map(entry => (Int(try entry.order_number), Int(try entry.hints)))
   var most = Map<Int, HintCount>()
   for (number, count) in in_hints + on_specimens {
@@ -79,10 +79,10 @@ fn entry_at(node: json.Node) -> Entry? {
   }
 }
 
-fn told_at(node: json.Node) -> Told? {
-  Told {
+fn open_hint_at(node: json.Node) -> OpenHint? {
+  OpenHint {
     recipe: try text_at(node.at("recipe")),
-    askings: try Askings.of(try node.at("askings").as_int()),
+    lines_revealed: try HintLines.of(try node.at("askings").as_int()),
   }
 }
 

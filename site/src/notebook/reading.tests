@@ -95,7 +95,8 @@ test "a damaged count or hint costs only itself" {
   ] {
     book = try damaged.notebook()
     expect book.hints(3) == left and book.hints(2) == (1, 1)
-    expect Notebook { ..book, hint_counts: whole.hint_counts, told: whole.told } == whole
+    expect Notebook { ..book, hint_counts: whole.hint_counts, open_hints: whole.open_hints }
+      == whole
   }
 
   expect read("\{\"greenhouse\":\"OAK-3\",\"hint_counts\":{bad},\"told\":{bad}}")
@@ -119,9 +120,9 @@ fn with_counts(on_specimen: Str, on_order: Str) -> Notebook? {
 
 test "a specimen's damaged count costs only itself, and a good one stands in for its order's" {
   bad = each("-1", "1.5", "null", `"many"`)
-  expect with_counts(bad, "5")?.pressed == [filling] and with_counts(bad, "5")?.hints_asked(1) == 5
+  expect with_counts(bad, "5")?.pressed == [filling] and with_counts(bad, "5")?.hint_count(1) == 5
   expect with_counts("4", bad)?.pressed == [Entry { ..filling, hints: 4 }]
-  expect with_counts("4", bad)?.hints_asked(1) == 4
+  expect with_counts("4", bad)?.hint_count(1) == 4
 }
 
 // Order 1 has a hint that was asked for twice, and a specimen. The bad field has it salvaged.
@@ -135,7 +136,7 @@ test "a count that can be read stands, and a lost one is the larger of its hint'
     on_order,
     hint,
   )
-  expect read(text)?.hints_asked(1) == expected
+  expect read(text)?.hint_count(1) == expected
 }
 
 test "a notebook is written just as it has been since hints were counted" {

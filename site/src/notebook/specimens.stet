@@ -73,7 +73,7 @@ pub fn Notebook.fill(edit self, number: OrderNumber, fern: Fern, day: Date) -> B
         fern,
         order_number: number,
         day,
-        hints: old @hints_asked(number),
+        hints: old @hint_count(number),
       })
       and @pressed[..@pressed.size - 1]
         == (old @pressed)
@@ -89,7 +89,7 @@ pub fn Notebook.fill(edit self, number: OrderNumber, fern: Fern, day: Date) -> B
     recipe: recipe.write(fern),
     order_number: number,
     day,
-    hints: @hints_asked(number),
+    hints: @hint_count(number),
   }
 
   prove if recipe.read(entry.recipe) is some(grown) { leaves_of(grown) == leaves_of(fern) } by {
