@@ -43,7 +43,8 @@ test "the herbarium agrees with a plain list" (steps: Steps) {
     match step {
       :fill_first(plant) | :fill_second(plant) => {
         number = if step is :fill_first(_) { 1 } else { 2 }
-        expect book.fill(number, plant.grown(), today) == (plant.fills == number)
+        pressed = book.fill(number, plant.grown(), today)
+        expect pressed == if plant.fills == number { book.specimens().first() } else { none }
         if plant.fills == number {
           model.retain(row => row.0 != number or row.1 != plant.recipe)
           for edit row in model {
@@ -54,7 +55,8 @@ test "the herbarium agrees with a plain list" (steps: Steps) {
         }
       }
       :keep(plant) => {
-        book.keep(plant.grown(), today)
+        pressed = book.keep(plant.grown(), today)
+        expect pressed == book.specimens()[0]
         model.retain(row => row.0 != 0 or row.1 != plant.recipe)
         model.insert(0, (0, plant.recipe, 8 + i, none))
       }

@@ -28,14 +28,12 @@ pub fn go_back_in_greenhouse() { @slot.change(it => it.go_back()) }
 // Returns none if the fern doesn't fill the order.
 pub fn fill(number: OrderNumber, fern: Fern) -> Specimen? {
   day = today()
-  (is_filled, hints) = @slot.change(it => (it.fill(number, fern, day), it.hint_count(number)))
-  if is_filled { Specimen { fern, order_number: number, day, hints } } else { none }
+  @slot.change(it => it.fill(number, fern, day))
 }
 
-pub fn keep(fern: Fern) -> Specimen {
+pub fn keep(fern: Fern) -> Specimen? {
   day = today()
   @slot.change(it => it.keep(fern, day))
-  Specimen { fern, day }
 }
 
 pub fn discard(fern: Fern) -> Discarded? { @slot.change(it => it.discard(fern)) }

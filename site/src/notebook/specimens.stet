@@ -62,13 +62,13 @@ pub fn Notebook.has_filled(self, number: OrderNumber) -> Bool {
   @pressed.any(entry => entry.fills(number))
 }
 
-// Presses a fern for a collector. If another fern had filled the order, it stays as a plain
-// specimen.
-pub fn Notebook.fill(edit self, number: OrderNumber, fern: Fern, day: Date) -> Bool {
-  claim result == order_numbered(number).asks_for(fern)
-  claim if result { @has_filled(number) } else { identical(self, old self) }
-  claim if result {
-    @pressed.last()?.specimen() is some(shown)
+// Presses a fern for a collector, and returns its specimen, or none if it doesn't fill the order.
+// If another fern had filled it, that stays as a plain specimen.
+pub fn Notebook.fill(edit self, number: OrderNumber, fern: Fern, day: Date) -> Specimen? {
+  claim (result is not none) == order_numbered(number).asks_for(fern)
+  claim if result is none { identical(self, old self) } else { @has_filled(number) }
+  claim if result is some(shown) {
+    @pressed.last()?.specimen() == shown
       and shown.is_like(Specimen {
         fern,
         order_number: number,
@@ -98,25 +98,26 @@ pub fn Notebook.fill(edit self, number: OrderNumber, fern: Fern, day: Date) -> B
     }
   }
 
-  if not entry.fills(number) { return false }
+  filling = try entry.specimen()
+  if filling.order_number != number { return none }
   @pressed.retain(other => not (other.fills(number) and other.recipe == entry.recipe))
   @pressed = @pressed.map(other => other.released_from(number))
   @pressed.push(entry)
-  true
+  filling
 }
 
-// Presses a fern that wasn't grown to order. The same fern is only kept once.
-pub fn Notebook.keep(edit self, fern: Fern, day: Date) {
-  claim @pressed.size > 0
-  claim if @pressed[@pressed.size - 1].specimen() returns found {
-    found is some(shown) and shown.is_like(Specimen { fern, day })
-  }
-
+// Presses a fern that wasn't grown to order, and returns its specimen. The same fern is only kept
+// once.
+pub fn Notebook.keep(edit self, fern: Fern, day: Date) -> ignorable Specimen? {
+  claim result is some(shown) and shown.is_like(Specimen { fern, day })
+  claim @pressed.size > 0 and @pressed[@pressed.size - 1].specimen() == result
   claim @pressed[..@pressed.size - 1] == (old @pressed).filter(entry => not entry.is_spare(fern))
   claim identical(self, Notebook { ..old self, pressed: @pressed })
 
   @discard(fern)
-  @pressed.push(Entry { recipe: recipe.write(fern), order_number: none, day })
+  entry = Entry { recipe: recipe.write(fern), order_number: none, day }
+  @pressed.push(entry)
+  entry.specimen()
 }
 
 // Returns what `put_back` needs, or none if there was no such specimen.

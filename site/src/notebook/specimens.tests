@@ -2,9 +2,9 @@ import ../helpers { fern_of }
 
 test "only a fern that fills the order is pressed, and a second takes the order from the first" {
   var book = Notebook {}
-  expect not book.fill(1, fern_of("FERN EEL REED"), day) and not book.has_filled(1)
-  expect book.fill(1, fern_of("FERN EEL REEL"), day)
-  expect book.fill(1, fern_of("FERN REEL EEL"), day)
+  expect book.fill(1, fern_of("FERN EEL REED"), day) is none and not book.has_filled(1)
+  expect book.fill(1, fern_of("FERN EEL REEL"), day) is not none
+  expect book.fill(1, fern_of("FERN REEL EEL"), day) is not none
   expect book.specimens() == [
     Specimen { fern: fern_of("FERN REEL EEL"), order_number: 1, day, hints: 0 },
     Specimen { fern: fern_of("FERN EEL REEL"), day },
@@ -14,11 +14,15 @@ test "only a fern that fills the order is pressed, and a second takes the order 
 test "the next order skips those that are filled, and goes round at the end" {
   var book = Notebook {}
   for number in 1..=100 {
-    if number != 3 and number != 7 { expect book.fill(number, order_numbered(number).source, day) }
+    if number != 3 and number != 7 {
+      expect book.fill(number, order_numbered(number).source, day) is not none
+    }
   }
 
   expect book.next_unfilled(1) == 3 and book.next_unfilled(3) == 7 and book.next_unfilled(100) == 3
-  for number in [3, 7] { expect book.fill(number, order_numbered(number).source, day) }
+  for number in [3, 7] {
+    expect book.fill(number, order_numbered(number).source, day) is not none
+  }
 
   expect book.next_unfilled(7) is none
 }
@@ -26,7 +30,7 @@ test "the next order skips those that are filled, and goes round at the end" {
 test "discarding a fern leaves the same fern's order filled" {
   var book = Notebook {}
   grown = fern_of("FERN EEL REEL")
-  expect book.fill(1, grown, day)
+  expect book.fill(1, grown, day) is not none
   book.keep(grown, day)
   expect book.specimens().map(it => it.order_number) == [none, 1]
   book.discard(grown)
@@ -84,10 +88,10 @@ test "a specimen has its own order's count, as that was when it was last pressed
   var book = Notebook {}
   for number in [3, 3, 2] { book.ask_for_hint(number) }
   grown = fern_of("XENON NOON ONION")
-  expect book.fill(3, grown, day)
+  expect book.fill(3, grown, day) is not none
   book.ask_for_hint(3)
   book.keep(grown, day)
   expect book.specimens().map(it => it.hints) == [none, 2]
-  expect book.fill(3, grown, day)
+  expect book.fill(3, grown, day) is not none
   expect book.specimens().map(it => it.hints) == [3, none]
 }
