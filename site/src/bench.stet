@@ -1,25 +1,12 @@
 // The workbench, where a fern is shown beside the words that it's made of.
 import ./fern { Fern }
 import ./picker { Picker }
+import ./postbag { OrderNumber }
 import ./sheet { Sheet }
 import ./tally { Tally }
-import ./words { Letter }
 
-// The children say what the fern is for. The word finder is open while a letter is `sought`, and
-// otherwise the words for `letter` are.
-pub view Bench(
-  fern: Fern,
-  edit letter: Letter,
-  edit sought: Letter?,
-  children: view(),
-  on.change: Fern,
-) {
-  task follow_seed {
-    restart on fern.seed
-
-    @letter = first_letter(fern)
-  }
-
+// The children say what the fern is for.
+pub view Bench(fern: Fern, order_number: OrderNumber? = none, children: view(), on.change: Fern) {
   <div class="bench">
     <div class="panel brief">
       children()
@@ -28,21 +15,9 @@ pub view Bench(
         "Letters with no word end as leaves. The rest stay curled as buds, which don’t count as leaves."
       </p>
     </div>
-    <Sheet
-      fern={fern}
-      on.pick={
-        @letter = value
-        @sought = none
-      }
-    />
+    <Sheet fern={fern} on.pick={picker.show_words_for(value)}/>
     <div class="panel words">
-      <Picker
-        fern={fern}
-        letter={@letter}
-        sought={edit @sought}
-        on.select={@letter = value}
-        on.toggle={on.change(fern.toggled(value))}
-      />
+      <Picker fern={fern} order_number={order_number} on.toggle={on.change(fern.toggled(value))}/>
       <section>
         <h2>"Leaves " <small>"after {fern.unfurlings.with_noun("unfurling")}"</small></h2>
         <Tally fern={fern}/>
@@ -50,5 +25,3 @@ pub view Bench(
     </div>
   </div>
 }
-
-pub fn first_letter(fern: Fern) -> Letter { (fern.words.last() else fern.seed).initial() }

@@ -9,13 +9,11 @@ import ./saved
 import ./showcase { Showcase }
 import ./specimen { Specimen }
 import ./wild
-import ./words { Letter, Word }
+import ./words { Word }
 
 pub view Greenhouse() {
   live growing = saved.book.greenhouse_fern()
   var pressed: Specimen? = none
-  var letter = bench.first_letter(@growing)
-  var sought: Letter? = none
 
   fn plant(next: Fern) {
     if next != @growing { saved.plant_in_greenhouse(next) }
@@ -26,7 +24,7 @@ pub view Greenhouse() {
     plant(wild.fern(words.all, 4, @growing.unfurlings, edit rng))
   }
 
-  <Bench fern={@growing} letter={edit @letter} sought={edit @sought} on.change={plant(value)}>
+  <Bench fern={@growing} on.change={plant(value)}>
     <section>
       <h2>"The greenhouse"</h2>
       <p>"Nobody is waiting for this one. Use up to {most_words} words, and let it run wild."</p>

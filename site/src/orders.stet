@@ -23,14 +23,6 @@ pub view Orders() {
   live sent = postbag.order_numbered(@number)
   live draft = saved.book.draft(@number)
   var pressed: Specimen? = none
-  var letter = bench.first_letter(@draft)
-  var sought: Letter? = none
-
-  task close_finder {
-    restart on @number
-
-    @sought = none
-  }
 
   fn press() { @pressed = saved.fill(@number, @draft) }
 
@@ -43,36 +35,20 @@ pub view Orders() {
     Window.focus("order-title")
   }
 
-  fn look_for(picked: Letter) {
-    @sought = picked
-    picker.go_to_finder()
-  }
-
-  fn look_at(picked: Letter) {
-    @letter = picked
-    @sought = none
-    picker.go_to_sprouts()
-  }
-
-  <Bench
-    fern={@draft}
-    letter={edit @letter}
-    sought={edit @sought}
-    on.change={saved.keep_draft(@number, value)}
-  >
+  <Bench fern={@draft} order_number={@number} on.change={saved.keep_draft(@number, value)}>
     <Pager number={@number}/>
     <Request number={@number} sent={@sent}/>
-    <Wishes sent={@sent} draft={@draft} on.pick={look_for(value)}/>
+    <Wishes sent={@sent} draft={@draft} on.pick={picker.go_to_words_holding(value)}/>
     <button class="primary press" disabled={not @sent.is_filled_by(@draft)} on.click={press()}>
       "Press this fern"
     </button>
-    <Advice on.pick={look_at(value)}/>
+    <Advice on.pick={picker.go_to_words_for(value)}/>
   </Bench>
   <Reminder
     sent={@sent}
     draft={@draft}
-    on.pick={look_for(value)}
-    on.pick_hinted={look_at(value)}
+    on.pick={picker.go_to_words_holding(value)}
+    on.pick_hinted={picker.go_to_words_for(value)}
     on.press={press()}
   />
   if @pressed is some(shown) {

@@ -5,6 +5,7 @@ import widgets/tabs
 import ./fern { Fern }
 import ./finder
 import ./lettering { Letters }
+import ./postbag { OrderNumber }
 import ./words { Letter, Word }
 
 table Way    | title: Str {
@@ -12,14 +13,57 @@ table Way    | title: Str {
   by_finder  | "Word finder"
 }
 
-// The finder is open while a letter is `sought`.
-pub view Picker(
-  fern: Fern,
-  letter: Letter,
-  edit sought: Letter?,
-  on.select: Letter,
-  on.toggle: Word,
-) {
+// The words on offer begin with `initial`, or in the finder they hold `sought`. The initial stays
+// picked while the finder is open, to come back to.
+data Offer { way: Way, initial: Letter, sought: Letter }
+
+// The page has one picker at a time. Its tasks set this afresh before it's first drawn.
+var offer = Offer { way: :by_initial, initial: :a, sought: :a }
+
+pub fn show_words_for(letter: Letter) {
+  @offer = Offer { ..@offer, way: :by_initial, initial: letter }
+}
+
+fn find_words_holding(letter: Letter) {
+  @offer = Offer { ..@offer, way: :by_finder, sought: letter }
+}
+
+// The finder opens at the initial, wherever it was when it last closed.
+fn turn_to(way: Way) {
+  if way != @offer.way { @offer = Offer { ..@offer, way, sought: @offer.initial } }
+}
+
+// A letter's own words may be far down a small screen, or scrolled out of their panel. They're few
+// enough to be brought into view together.
+pub fn go_to_words_for(letter: Letter) {
+  show_words_for(letter)
+  Window.focus("sprouts-title")
+  Window.scroll_to("your-words")
+  Window.scroll_into_view("sprouts")
+}
+
+// The finder may be out of sight too.
+pub fn go_to_words_holding(letter: Letter) {
+  find_words_holding(letter)
+  Window.focus("finds")
+  Window.scroll_to("your-words")
+  Window.scroll_into_view("finds")
+}
+
+// The greenhouse's fern has no `order_number`.
+pub view Picker(fern: Fern, order_number: OrderNumber?, on.toggle: Word) {
+  task pick_latest_letter {
+    restart on fern.seed
+
+    @offer.initial = (fern.words.last() else fern.seed).initial()
+  }
+
+  task close_finder {
+    restart on order_number
+
+    turn_to(:by_initial)
+  }
+
   <section id="your-words">
     <h2>"Your words " <small>"{fern.words.size} of {fern.allowance}"</small></h2>
     <Chosen fern={fern} on.remove={on.toggle(value)}/>
@@ -29,35 +73,34 @@ pub view Picker(
       id="ways"
       aria-label="Ways to choose a word"
       items={Way.all}
-      selected={if @sought is none { Way.by_initial } else { Way.by_finder }}
-      on.select={@sought = if value == :by_finder { @sought else letter } else { none }}
+      selected={@offer.way}
+      on.select={turn_to(value)}
     >
       view label(it) { {it.title} }
     </tabs.Tabs>
     <tabs.Panel id="ways" class="way">
-      if @sought is some(sought) {
-        <Tiles fern={fern} picked={sought} label="Words that hold" on.select={@sought = value}/>
-        <Finds fern={fern} letter={sought} on.toggle={on.toggle(value)}/>
-      } else {
-        <Tiles fern={fern} picked={letter} label="Letter" on.select={on.select(value)}/>
-        <Sprouts fern={fern} letter={letter} on.toggle={on.toggle(value)}/>
+      match @offer.way {
+        :by_initial => {
+          <Tiles
+            fern={fern}
+            picked={@offer.initial}
+            label="Letter"
+            on.select={show_words_for(value)}
+          />
+          <Sprouts fern={fern} letter={@offer.initial} on.toggle={on.toggle(value)}/>
+        }
+        :by_finder => {
+          <Tiles
+            fern={fern}
+            picked={@offer.sought}
+            label="Words that hold"
+            on.select={find_words_holding(value)}
+          />
+          <Finds fern={fern} letter={@offer.sought} on.toggle={on.toggle(value)}/>
+        }
       }
     </tabs.Panel>
   </section>
-}
-
-// The finder may be far down a small screen, or scrolled out of its panel.
-pub fn go_to_finder() {
-  Window.focus("finds")
-  Window.scroll_to("your-words")
-  Window.scroll_into_view("finds")
-}
-
-// So may a letter's own words, which are few enough to be brought into view together.
-pub fn go_to_sprouts() {
-  Window.focus("sprouts-title")
-  Window.scroll_to("your-words")
-  Window.scroll_into_view("sprouts")
 }
 
 view Tiles(fern: Fern, picked: Letter, label: Str, on.select: Letter) {
