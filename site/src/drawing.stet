@@ -8,6 +8,7 @@ import ./fern { Fern }
 import ./geometry { Point, Rect }
 import ./paint
 import ./sketch { Lens, Planting, Sketch }
+import ./taps
 import ./words { Letter }
 
 const closest_zoom = 4096.0
@@ -53,7 +54,7 @@ pub view Drawing(fern: Fern, age: F64, is_growing: Bool, on.pick: Letter) {
   fn lift(event: PointerEvent) {
     is_tap = @pointers.lift(event)
     @is_dragging = false
-    if is_tap and paint.letter_at(sketched(), Point { x: event.x, y: event.y }) is some(letter) {
+    if is_tap and taps.letter_at(sketched(), Point { x: event.x, y: event.y }) is some(letter) {
       on.pick(letter)
     }
   }
