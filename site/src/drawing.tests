@@ -220,11 +220,11 @@ test "a tap on a frond's tag picks its letter, whatever lies under the tag" {
   frame = Rect.sized(box.width, box.height)
   lens = Lens { window: frame, detail: sketch.fine_detail }
   drawn = sketch.of(grown, F64(stage), sketch.fit(grown, frame.inset(16.0)), lens)
-  tags = drawn.marks.filter(it => it.kind == :foot and it.length > 91.0)
+  tags = drawn.marks.filter(it => it.kind == :tag and it.length > 91.0)
   expect not tags.is_empty()
   for i, tag in tags {
-    spot = Pose { at: tag.middle(), angle: rng.float() * math.tau }.ahead(5.0)
-    if tags[i + 1..].any(later => later.middle().distance_to(spot) < 15.0) { continue }
+    spot = Pose { at: tag.tag_center(), angle: rng.float() * math.tau }.ahead(5.0)
+    if tags[i + 1..].any(later => later.tag_center().distance_to(spot) < 15.0) { continue }
     expect_picks(tab, spot, tag.letter)
   }
 }

@@ -28,8 +28,8 @@ fn shape_of(mark: Mark) -> Shape? {
     :leaf if mark.length >= shaped_leaf => :leaf
     :bud if mark.length >= coiled_bud => :bud
     :leaf | :bud | :tuft => :speck
-    :foot if mark.length >= lettered_frond => :tag
-    :foot => none
+    :tag if mark.length >= lettered_frond => :tag
+    :tag => none
   }
 }
 
@@ -61,7 +61,7 @@ pub fn badge_of(mark: Mark, shape: Shape) -> Badge? {
     }
     :tag => {
       inside = min(4.5 + mark.length * 0.014, 13.0)
-      Badge { center: mark.middle(), radius: inside + 1.0, type_size: inside * 1.4 }
+      Badge { center: mark.tag_center(), radius: inside + 1.0, type_size: inside * 1.4 }
     }
     :leaf | :bud | :speck => none
   }

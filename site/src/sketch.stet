@@ -25,7 +25,7 @@ pub const fine_detail = 4.0
 pub type Kind =
   | leaf
   | bud
-  | foot  // Where a frond begins.
+  | tag   // The letter that a frond wears where it begins. Its length is the frond's.
   | tuft  // A frond that's too small to draw, in the color of its commonest leaf, or else its tip.
 
 // `hand` is 1 for something that curls clockwise, and -1 for the other way.
@@ -152,7 +152,7 @@ fn Sketcher.grow(edit self, shoot: Shoot) {
 fn Sketcher.frond(edit self, shoot: Shoot, habit: Habit) {
   // A young frond has few tiers, so they're drawn larger to keep it in proportion.
   var tip = Shoot { ..shoot, size: shoot.size / (1.0 - taper.pow(shoot.age + 2.5)) }
-  if shoot.age > 0.0 { @mark(:foot, shoot, shoot.size) }
+  if shoot.age > 0.0 { @mark(:tag, shoot, shoot.size) }
 
   var side = shoot.hand
   while tip.age > 0.0 {
@@ -229,7 +229,7 @@ pub fn fit(fern: Fern, frame: Rect) -> Planting {
   // A fern of bare leaves is small, and would look absurd if it were enlarged to fill the frame.
   var bounds = Rect { left: -20.0, top: -55.0, right: 20.0, bottom: 7.0 }
   for mark in of(fern, F64(fern.unfurlings), trial, lens).marks {
-    if mark.kind != :foot { bounds.include(mark.middle(), mark.length * 0.55) }
+    if mark.kind != :tag { bounds.include(mark.middle(), mark.length * 0.55) }
   }
 
   scale = min(frame.width() / bounds.width(), frame.height() / bounds.height())
@@ -242,6 +242,8 @@ pub fn fit(fern: Fern, frame: Rect) -> Planting {
   }
 }
 
-pub fn Mark.middle(self) -> Point {
-  @pose.ahead(@length * if @kind == :foot { 0.07 } else { 0.55 })
-}
+// The thick of a leaf, a bud or a tuft.
+pub fn Mark.middle(self) -> Point { @pose.ahead(@length * 0.55) }
+
+// A tag sits on its frond's stem, just above where that branches off.
+pub fn Mark.tag_center(self) -> Point { @pose.ahead(@length * 0.07) }

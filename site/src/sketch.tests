@@ -10,6 +10,10 @@ const everything = Lens {
 
 fn in_full(fern: Fern) -> Sketch { of(fern, F64(fern.unfurlings), fit(fern, frame), everything) }
 
+fn place_of(mark: Mark) -> Point {
+  if mark.kind == :tag { mark.tag_center() } else { mark.middle() }
+}
+
 test "the sketch has just the leaves and buds that are counted" (
   seed: u8,
   picks: List<u8>,
@@ -27,7 +31,7 @@ test "the sketch has just the leaves and buds that are counted" (
 
 test "a fitted fern is inside its frame" (seed: u8, picks: List<u8>, unfurlings: Shallow) {
   for mark in in_full(fern_from(seed, picks, unfurlings)).marks {
-    expect frame.is_within(3.0, mark.middle())
+    expect frame.is_within(3.0, place_of(mark))
   }
 }
 
@@ -41,8 +45,8 @@ test "looking through a small window loses nothing that's in it" (
   (left, top) = (F64(x) * 2.0, F64(y) * 2.0)
   window = Rect { left, top, right: left + 40.0, bottom: top + 40.0 }
   seen = of(fern, 3.0, fit(fern, frame), Lens { window, detail: 0.0 }).marks
-  expect seen.count(mark => window.is_within(0.0, mark.middle()))
-    == in_full(fern).marks.count(mark => window.is_within(0.0, mark.middle()))
+  expect seen.count(mark => window.is_within(0.0, place_of(mark)))
+    == in_full(fern).marks.count(mark => window.is_within(0.0, place_of(mark)))
 }
 
 test "the seed reads from left to right" {
@@ -52,7 +56,7 @@ test "the seed reads from left to right" {
 
 test "a frond's word reads downward from its tip" {
   marks = in_full(fern_of("OAK ACORN", unfurlings: 1)).marks
-  tips = marks.filter(mark => mark.kind != :foot).sorted_by(mark => mark.pose.ahead(0.1).y)
+  tips = marks.filter(mark => mark.kind != :tag).sorted_by(mark => mark.pose.ahead(0.1).y)
   expect words.spell(tips.map(mark => mark.letter)).starts_with("ACORN")
 }
 
@@ -88,7 +92,7 @@ fn tips_of(fern: Fern, letter: Letter, unfurlings: Int) -> List<Letter> {
 // Follows one letter's growth through the marks, which begin at `next`, and moves that past them.
 fn expect_own_colors(fern: Fern, letter: Letter, unfurlings: Int, marks: [Mark], edit next: Int) {
   if fern.word_for(letter) is some(word) and unfurlings > 0 {
-    expect marks[next].kind == :foot and marks[next].letter == letter
+    expect marks[next].kind == :tag and marks[next].letter == letter
     next += 1
     for left in reverse 1..=unfurlings {
       if marks[next].kind == :tuft {
