@@ -1,19 +1,16 @@
 // Paints a specimen as a herbarium sheet: dried, taped down and labeled.
 import browser
-import locale
 import math
 import random
 
-import ./census { Census }
-import ./collectors
 import ./geometry { Point, Rect }
+import ./label
 import ./paint
 import ./sketch { Lens, Planting }
 import ./specimen { Specimen }
 
 const frame = Rect.sized(600.0, 760.0)
 const bed = Rect { left: 30.0, top: 34.0, right: 570.0, bottom: 622.0 }
-const label_frame = Rect { left: 190.0, top: 630.0, right: 572.0, bottom: 732.0 }
 const ink = "#3d3421"
 
 // `density` is how many of the canvas's pixels go to each of the sheet's 600 across.
@@ -24,7 +21,7 @@ pub fn draw(canvas: HTMLCanvasElement, pressed: Specimen, density: F64) {
   paint.fern(pen, sketch.of(pressed.fern, F64(pressed.fern.unfurlings), planting, lens), planting)
   dry(pen, pressed)
   tape(pen, planting)
-  label(pen, pressed)
+  paste_label(pen, pressed)
   if pressed.order_number is some(number) { stamp(pen, "No. {number}") }
 }
 
@@ -65,64 +62,27 @@ fn tape(pen: CanvasRenderingContext2D, planting: Planting) {
   pen.restore()
 }
 
-fn label(pen: CanvasRenderingContext2D, pressed: Specimen) {
+fn paste_label(pen: CanvasRenderingContext2D, pressed: Specimen) {
   pen.fill_style = "#fcf8ea"
-  pen.fill_rect(label_frame.left, label_frame.top, label_frame.width(), label_frame.height())
-  outline(pen, label_frame, 1.0)
-  outline(pen, label_frame.inset(3.0), 0.4)
+  pen.fill_rect(label.frame.left, label.frame.top, label.frame.width(), label.frame.height())
+  outline(pen, label.frame, 1.0)
+  outline(pen, label.frame.inset(3.0), 0.4)
 
   pen.fill_style = ink
-  (x, width) = (label_frame.middle().x, label_frame.width() - 24.0)
   pen.font = "13px {paint.serif}"
-  var lines = particulars(pressed)
-
-  // A line that's too wide gets squeezed, so a long list of words takes two. There's only room for
-  // four lines, but a label that has four already is for an order, which allows few words.
-  if lines.size < 4 and pen.measure_text(lines[0]).width > width {
-    lines = halves(lines[0]) + lines[1..]
-  }
-
-  (title, first, spacing) = if lines.size <= 3 { (24.0, 49.0, 17.0) } else { (20.0, 41.0, 15.0) }
-  for i, line in lines {
-    pen.fill_text(line, x, label_frame.top + first + spacing * F64(i), width)
-  }
-
+  layout = label.lay_out(pressed, text => pen.measure_text(text).width)
+  for line in layout.particulars { write(pen, line) }
   pen.font = "italic 20px {paint.serif}"
-  pen.fill_text(pressed.name(), x, label_frame.top + title, width)
+  write(pen, layout.name)
 }
 
-// Breaks a line between two of its words, with as many before the break as after, or one more.
-fn halves(line: Str) -> List<Text> {
-  parts = line.words().list()
-  middle = parts.size.ceil_div(2)
-  [parts[..middle].join(" "), parts[middle..].join(" ")]
-}
-
-// The lines of a label that go under the name.
-pub fn particulars(pressed: Specimen) -> List<Text> {
-  leaves = Census.of(pressed.fern).all_leaves().with_noun("leaf", "leaves")
-  occasion = match pressed.order_number {
-    some(number) => "Grown for {collectors.behind(number).name}"
-    none => "Grown for pleasure"
-  }
-
-  var lines: List<Text> = [
-    pressed.parentage(),
-    "{leaves} after {pressed.fern.unfurlings.with_noun("unfurling")}",
-    if pressed.day is some(day) { "{occasion}, {locale.date(day)}" } else { occasion },
-  ]
-  match pressed.hints {
-    some(0) => lines.push("Grown unaided")
-    some(hints) => lines.push("Grown with {hints.with_noun("hint")}")
-    none => {}
-  }
-
-  lines
+fn write(pen: CanvasRenderingContext2D, line: label.Line) {
+  pen.fill_text(line.text, line.middle.x, line.middle.y, label.text_width)
 }
 
 fn stamp(pen: CanvasRenderingContext2D, text: Str) {
   pen.save()
-  pen.translate(100, label_frame.middle().y)
+  pen.translate(100, label.frame.middle().y)
   pen.rotate(-0.2)
   pen.global_alpha = 0.75
   for radius in [40.0, 36.0] {

@@ -12,9 +12,6 @@ test "a pressed fern has its own leaves, fully grown" with test_tabs {
   }
 }
 
-expect halves("BRACKEN, with CROZIER, RACHIS, AZOLLA, PINNA, SORUS, MEADOW and WILLOW")
-  == ["BRACKEN, with CROZIER, RACHIS, AZOLLA,", "PINNA, SORUS, MEADOW and WILLOW"]
-
 test "a list of words that's too wide for the label takes two lines" with test_tabs {
   set_time_limit(120s)
   (more, is_broken) = each(("", false), ("-BRACKEN-PINNA-SORUS-MEADOW-WILLOW", true))
@@ -24,7 +21,7 @@ test "a list of words that's too wide for the label takes two lines" with test_t
   // The first of four lines is at this height, which a label of three leaves blank.
   var has_ink = false
   for step in 0..30 {
-    (x, y) = (label_frame.middle().x + F64(step), label_frame.top + 40.0)
+    (x, y) = (label.frame.middle().x + F64(step), label.frame.top + 40.0)
     if tab.color_at(css("dialog canvas"), x * scale, y * scale).r < 160 { has_ink = true }
   }
 

@@ -42,7 +42,7 @@ pub view Showcase(specimen: Specimen, children: view(), on.close) {
         </button>
       </header>
       <ul>
-        for line in plate.particulars(specimen) { <li>{line}</li> }
+        for line in specimen.particulars() { <li>{line}</li> }
       </ul>
       <Tally fern={specimen.fern}/>
       <div class="actions">

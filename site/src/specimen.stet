@@ -1,6 +1,9 @@
 // A pressed fern, and what's written on its label.
+import locale
 import time { Date }
 
+import ./census { Census }
+import ./collectors
 import ./fern { Fern }
 import ./postbag { OrderNumber }
 import ./words { Word }
@@ -51,6 +54,9 @@ fn root_of(word: Word) -> Text {
   spelling.first_bytes(if ends_in_vowel { spelling.size - 1 } else { spelling.size })
 }
 
+// The lines of the label that go under the name.
+pub fn Specimen.particulars(self) -> List<Text> { [@parentage()] + @history() }
+
 // Such as "FERN, with EEL and REED".
 pub fn Specimen.parentage(self) -> Text {
   spellings = @fern.words.map(word => word.spelling())
@@ -62,4 +68,25 @@ pub fn Specimen.parentage(self) -> Text {
       "{@fern.seed.spelling()}, with {spellings[..last].join(", ")} and {spellings[last]}"
     }
   }
+}
+
+// How it grew, for whom, and with how many hints if that's known.
+pub fn Specimen.history(self) -> List<Text> {
+  leaves = Census.of(@fern).all_leaves().with_noun("leaf", "leaves")
+  occasion = match @order_number {
+    some(number) => "Grown for {collectors.behind(number).name}"
+    none => "Grown for pleasure"
+  }
+
+  var lines: List<Text> = [
+    "{leaves} after {@fern.unfurlings.with_noun("unfurling")}",
+    if @day is some(day) { "{occasion}, {locale.date(day)}" } else { occasion },
+  ]
+  match @hints {
+    some(0) => lines.push("Grown unaided")
+    some(hints) => lines.push("Grown with {hints.with_noun("hint")}")
+    none => {}
+  }
+
+  lines
 }
