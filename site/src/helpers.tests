@@ -5,6 +5,7 @@ import test_tabs { BrowserTab, css, open_tab }
 import ./fern { Allowance, Fern, Unfurlings }
 import ./geometry { Point, Rect }
 import ./sketch { Lens }
+import ./wording { Piece }
 import ./words
 
 pub const largest = "ACACIA ACACIA CACTUS ICICLE LAUREL SORREL UNFURL RIVER EIDER"
@@ -34,6 +35,16 @@ pub fn fern_from(seed: u8, picks: [u8], unfurlings: Unfurlings) -> Fern {
 // A fern's words, such as "EEL REED", whichever was chosen first.
 pub fn sorted_words(fern: Fern) -> Text {
   fern.words.map(word => word.spelling()).sorted().join(" ")
+}
+
+// A wish or a line of a hint, as it reads on the page.
+pub fn joined(line: [Piece]) -> Text {
+  line
+    .map(piece => match piece {
+      :text(text) => text
+      :letter(letter) => letter.capital()
+    })
+    .join("")
 }
 
 // A place on the largest D leaf of the first order's starting fern, when that's fitted to a bed.

@@ -1,6 +1,6 @@
 import random
 
-import ./helpers { sorted_words }
+import ./helpers { joined, sorted_words }
 import ./postbag { OrderNumber, order_numbered }
 import ./wording
 
@@ -10,7 +10,7 @@ fn draft_of(number: OrderNumber, spellings: Str) -> Fern {
 
 fn told(number: OrderNumber, spellings: Str) -> Text? {
   lines = wording.telling(try find(order_numbered(number), draft_of(number, spellings)))
-  lines.map(line => wording.joined(line)).join(" ")
+  lines.map(line => joined(line)).join(" ")
 }
 
 // Each hint that's given on the way, such as "2 +EARTH", and then the words that are left.

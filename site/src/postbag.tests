@@ -1,4 +1,4 @@
-import ./helpers { fern_of }
+import ./helpers { fern_of, joined }
 import ./recipe
 import ./wording
 
@@ -48,7 +48,7 @@ test "all hundred orders have the terms, ferns and wishes that they were first s
   expect pinned.lines().size == last_number
   for number in 1..=last_number {
     sent = order_numbered(number)
-    wishes = sent.wishes.map(asked => wording.request(asked)).join("; ")
+    wishes = sent.wishes.map(asked => joined(wording.pieces(asked))).join("; ")
     expect "{number} | {sent.source.allowance} words | {recipe.write(sent.source)} | {wishes}"
       == pinned.lines()[number - 1]
   }

@@ -132,4 +132,3 @@ pub fn coil(pen: CanvasRenderingContext2D, mark: Mark) {
 pub fn coil_width(mark: Mark) -> F64 {
   if mark.length >= lettered_bud { 0.075 } else { 0.11 }
 }
-

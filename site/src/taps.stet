@@ -73,4 +73,3 @@ fn is_by_path(pen: CanvasRenderingContext2D, point: Point, distance: F64) -> Boo
   pen.line_width = distance * 2.0
   pen.is_point_in_stroke(point.x, point.y)
 }
-

@@ -34,17 +34,6 @@ fn about(amount: Str, letter: Letter) -> List<Piece> {
   [:text(amount), :letter(letter), :text(" leaves")]
 }
 
-pub fn request(asked: Wish) -> Text { joined(pieces(asked)) }
-
-pub fn joined(line: [Piece]) -> Text {
-  line
-    .map(piece => match piece {
-      :text(text) => text
-      :letter(letter) => letter.capital()
-    })
-    .join("")
-}
-
 // How a fern stands on the figure that a wish is about.
 pub fn standing(asked: Wish, census: Census) -> Text {
   match asked {

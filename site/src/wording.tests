@@ -1,4 +1,4 @@
-import ./helpers { fern_of }
+import ./helpers { fern_of, joined }
 
 expect share(0, 0) == "0%" and share(1, 4) == "25%" and share(7, 7) == "100%"
 expect share(2, 3) == "66.6%" and share(37, 43) == "86.0%"
@@ -7,7 +7,7 @@ expect share(30_001, 100_000) == "over 30%"
 expect share(1, 5000) == "under 0.1%"
 
 fn worded(asked: Wish) -> Text {
-  "{request(asked)}: {standing(asked, Census.of(fern_of("FERN EEL REED")))}"
+  "{joined(pieces(asked))}: {standing(asked, Census.of(fern_of("FERN EEL REED")))}"
 }
 
 expect worded(:share_between(:d, 5, 10)) == "From 5% to 10% D leaves: 9.3%"
