@@ -118,8 +118,18 @@ pub fn is_step_toward(goal: Fern, draft: Fern, word: Word) -> Bool {
   if draft.words.has(word) { not goal.has_word_for(word.initial()) } else { goal.words.has(word) }
 }
 
-// Of the changes that help, the lowest is named.
+// The kinds of change, from the one that a hint names soonest.
+type ChangeKind = taking_back | letter_in_fern | letter_not_in_fern
+
+// Of the changes that help, the lowest is named: by its kind, and then alphabetically.
 fn precedence(word: Word, draft: Fern) -> (Int, Text) {
-  kind = if draft.words.has(word) { 0 } else if draft.letters().has(word.initial()) { 1 } else { 2 }
-  (kind, word.spelling())
+  kind: ChangeKind = if draft.words.has(word) {
+    :taking_back
+  } else if draft.letters().has(word.initial()) {
+    :letter_in_fern
+  } else {
+    :letter_not_in_fern
+  }
+
+  (Int(kind), word.spelling())
 }
