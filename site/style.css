@@ -10,7 +10,10 @@
   --paper: #f7f1df;
   --slip: #fffcf2;
   --faded: #665f49;
+  --faint: #857d65; /* A letter that isn't in the fern, or a word that can't be chosen. */
   --rule: #ddd3b6;
+  --strong-rule: #b9ad8a;
+  --highlight: #eef3d8; /* Behind a letter or a word that's picked, or is about to be. */
   --green: #2f5d3a;
   --rust: #9a3f22;
   --gold: #e3c77e;

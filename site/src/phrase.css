@@ -4,11 +4,11 @@
   width: 1.5rem;
   height: 1.5rem;
   margin: -0.15rem 0;
-  border: 1px solid #b9ad8a;
+  border: 1px solid var(--strong-rule);
   border-radius: 45% 3px;
   background: var(--slip);
   line-height: 1;
   text-align: center;
 }
-.named:hover { border-color: var(--green); background: #eef3d8; }
+.named:hover { border-color: var(--green); background: var(--highlight); }
 .named :global(.letters) { letter-spacing: 0; }

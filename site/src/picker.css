@@ -12,7 +12,7 @@
   font-size: 0.82rem;
   white-space: nowrap;
 }
-.chosen .vacant { border: 1px dashed #b9ad8a; background: none; }
+.chosen .vacant { border: 1px dashed var(--strong-rule); background: none; }
 .chosen .idle > :global(span) { opacity: 0.5; text-decoration: line-through; }
 .chosen button { display: grid; place-items: center; width: 1.5rem; height: 100%; margin-left: auto; color: var(--faded); }
 .chosen button:hover { color: var(--rust); }
@@ -33,14 +33,15 @@
 /* A letter that has a word is round, like its tag on the fern, and the others are leaf-shaped. */
 .tile { aspect-ratio: 1; border-radius: 45% 3px; }
 .tile.absent { border-color: transparent; background: none; }
-.tile.absent :global(span) { color: #857d65 !important; font-weight: 400; }
+/* Letters sets each letter's color in its style attribute, which only !important outranks. */
+.tile.absent :global(span) { color: var(--faint) !important; font-weight: 400; }
 .tile.has-word { border-radius: 50%; }
 .choice { height: 2.3rem; border-radius: var(--radius); font-size: 0.9rem; }
 .choice:disabled { opacity: 0.45; }
 .tile:hover, .choice:enabled:hover { border-color: var(--green); }
 .tile[aria-pressed="true"], .choice[aria-pressed="true"] {
   border-color: var(--green);
-  background: #eef3d8;
+  background: var(--highlight);
   box-shadow: inset 0 0 0 1px var(--green);
 }
 
@@ -61,7 +62,8 @@
 .far .choice :global(span) { font-weight: 400; }
 /* A word that can't be chosen now is still worth reading, so it loses its colors and doesn't fade. */
 .finds .choice:disabled { opacity: 1; }
-.finds .choice:disabled :global(span) { color: #857d65 !important; }
+/* As on a tile, !important is to outrank each letter's own color. */
+.finds .choice:disabled :global(span) { color: var(--faint) !important; }
 .near .choice:disabled { background: #faf6e8; }
 
 /* With larger text, a phone is narrower than 20rem, and has room for fewer columns. */

@@ -51,5 +51,6 @@ li { margin: 0; }
 
   /* Here the specimen ends above them, and they scroll rather than leave it no room. */
   .showcase:has(:global(.toast)) { bottom: calc(var(--notices-height) + 0.5rem); max-height: calc(100dvh - 2.5rem - var(--notices-height)); }
+  /* The widget sets a max-height in its style attribute, which only !important outranks. */
   .showcase :global(.toasts) { --toasts-inset: initial; max-width: calc(100vw - 2rem); max-height: calc(100dvh - 9rem) !important; }
 }
