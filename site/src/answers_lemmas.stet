@@ -1,16 +1,9 @@
 // Why the ferns that the search passes over can't fill an order.
 import ./fern { Fern, are_for_different_letters }
 import ./order { Order }
-import ./spelling { leaves_of, spelled_out, unfurled }
+import ./spelling { agree_where_it_matters, leaves_of }
 import ./wish
 import ./words { Letter, Word }
-
-// Whether another fern has the same word, or none, for each letter that could sprout in this one.
-pub spec fn agree_where_it_matters(fern: Fern, other: Fern) -> Bool {
-  every letter: Letter {
-    not fern.spells(letter) or fern.word_for(letter) == other.word_for(letter)
-  }
-}
 
 pub proof fn has_wanted_letters(sent: Order, fern: Fern) {
   claim if sent.asks_for(fern) {
@@ -19,7 +12,7 @@ pub proof fn has_wanted_letters(sent: Order, fern: Fern) {
     }
   }
 
-  sprouts_only_what_it_spells(fern, fern.unfurlings)
+  spelling.sprouts_only_what_it_spells(fern, fern.unfurlings)
   if sent.asks_for(fern) {
     prove every asked in sent.wishes {
       every letter in asked.wanted() { leaves_of(fern).has(letter) }
@@ -36,33 +29,7 @@ pub proof fn fills_alike(sent: Order, fern: Fern, goal: Fern) {
   require fern.allowance == sent.source.allowance
   claim sent.asks_for(fern)
 
-  are_spelled_alike(fern, goal, fern.unfurlings)
-  sprouts_only_what_it_spells(fern, fern.unfurlings)
-  prove leaves_of(fern) == leaves_of(goal)
-}
-
-proof fn sprouts_only_what_it_spells(fern: Fern, unfurlings: Int) {
-  claim every tip in spelled_out(fern, unfurlings) { fern.spells(tip) }
-
-  if unfurlings > 0 { sprouts_only_what_it_spells(fern, unfurlings - 1) }
-}
-
-proof fn are_spelled_alike(fern: Fern, other: Fern, unfurlings: Int) {
-  require fern.seed == other.seed and agree_where_it_matters(fern, other)
-  claim spelled_out(fern, unfurlings) == spelled_out(other, unfurlings)
-
-  if unfurlings > 0 {
-    are_spelled_alike(fern, other, unfurlings - 1)
-    sprouts_only_what_it_spells(fern, unfurlings - 1)
-    unfurl_alike(fern, other, spelled_out(fern, unfurlings - 1))
-  }
-}
-
-proof fn unfurl_alike(fern: Fern, other: Fern, tips: [Letter]) {
-  require every tip in tips { fern.word_for(tip) == other.word_for(tip) }
-  claim unfurled(fern, tips) == unfurled(other, tips)
-
-  if tips.size > 0 { unfurl_alike(fern, other, tips[1..]) }
+  spelling.have_same_leaves(fern, goal)
 }
 
 // If another fern has a word for each of this one's letters, and no more words, it has no others.

@@ -27,29 +27,46 @@ pub spec fn leaves_of(fern: Fern) -> [Letter] {
   spelled_out(fern, fern.unfurlings).filter(tip => not fern.has_word_for(tip))
 }
 
-// How many more words a fern has room for makes no difference to how it grows.
-pub proof fn like_ferns_have_same_leaves(fern: Fern, other: Fern) {
-  require fern.is_like(other)
-  claim leaves_of(fern) == leaves_of(other)
-
-  like_ferns_are_spelled_alike(fern, other, fern.unfurlings)
-}
-
-proof fn like_ferns_are_spelled_alike(fern: Fern, other: Fern, unfurlings: Int) {
-  require fern.is_like(other)
-  claim spelled_out(fern, unfurlings) == spelled_out(other, unfurlings)
-
-  if unfurlings > 0 {
-    like_ferns_are_spelled_alike(fern, other, unfurlings - 1)
-    like_ferns_unfurl_alike(fern, other, spelled_out(fern, unfurlings - 1))
+// Whether another fern has the same word, or none, for each letter that could sprout in this one.
+pub spec fn agree_where_it_matters(fern: Fern, other: Fern) -> Bool {
+  every letter: Letter {
+    not fern.spells(letter) or fern.word_for(letter) == other.word_for(letter)
   }
 }
 
-proof fn like_ferns_unfurl_alike(fern: Fern, other: Fern, tips: [Letter]) {
-  require fern.is_like(other)
+// A fern's leaves don't depend on words whose letters never sprout, on the sequence of its words,
+// or on how many more it has room for.
+pub proof fn have_same_leaves(fern: Fern, other: Fern) {
+  require fern.seed == other.seed and fern.unfurlings == other.unfurlings
+  require agree_where_it_matters(fern, other)
+  claim leaves_of(fern) == leaves_of(other)
+
+  are_spelled_alike(fern, other, fern.unfurlings)
+  sprouts_only_what_it_spells(fern, fern.unfurlings)
+}
+
+pub proof fn sprouts_only_what_it_spells(fern: Fern, unfurlings: Int) {
+  claim every tip in spelled_out(fern, unfurlings) { fern.spells(tip) }
+
+  if unfurlings > 0 { sprouts_only_what_it_spells(fern, unfurlings - 1) }
+}
+
+proof fn are_spelled_alike(fern: Fern, other: Fern, unfurlings: Int) {
+  require fern.seed == other.seed and agree_where_it_matters(fern, other)
+  claim spelled_out(fern, unfurlings) == spelled_out(other, unfurlings)
+
+  if unfurlings > 0 {
+    are_spelled_alike(fern, other, unfurlings - 1)
+    sprouts_only_what_it_spells(fern, unfurlings - 1)
+    unfurl_alike(fern, other, spelled_out(fern, unfurlings - 1))
+  }
+}
+
+proof fn unfurl_alike(fern: Fern, other: Fern, tips: [Letter]) {
+  require every tip in tips { fern.word_for(tip) == other.word_for(tip) }
   claim unfurled(fern, tips) == unfurled(other, tips)
 
-  if tips.size > 0 { like_ferns_unfurl_alike(fern, other, tips[1..]) }
+  if tips.size > 0 { unfurl_alike(fern, other, tips[1..]) }
 }
 
 pub proof fn has_few_enough_tips(fern: Fern, unfurlings: Int) {

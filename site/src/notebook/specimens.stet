@@ -93,9 +93,7 @@ pub fn Notebook.fill(edit self, number: OrderNumber, fern: Fern, day: Date) -> S
   }
 
   prove if recipe.read(entry.recipe) is some(grown) { leaves_of(grown) == leaves_of(fern) } by {
-    if recipe.read(entry.recipe) is some(grown) {
-      spelling.like_ferns_have_same_leaves(grown, fern)
-    }
+    if recipe.read(entry.recipe) is some(grown) { spelling.have_same_leaves(grown, fern) }
   }
 
   filling = try entry.specimen()
