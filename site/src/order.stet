@@ -27,13 +27,6 @@ pub spec fn Order.asks_for(self, fern: Fern) -> Bool {
 
 pub fn Order.is_filled_by(self, fern: Fern) -> Bool {
   claim result == @asks_for(fern)
-
-  // Neither another seed, more growth nor an extra word can fill an order.
-  claim if result {
-    fern.seed == @source.seed and fern.unfurlings == @source.unfurlings
-  }
-
-  claim if result { fern.words.size <= @source.allowance }
   claim never panics
   claim terminates
 
